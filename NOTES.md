@@ -1,0 +1,18 @@
+# Notes
+
+## Open questions
+- **Is an unchecked block a success?** The spec says that ignored bytes never cause a failure, and
+  that a block with no sums left is reported as unchecked. Exiting with 0 would let a script flash
+  an image that nobody checked, so such a run exits with 3, which is neither "agrees" (0) nor
+  "differs" (1). That holds even if every byte of the block is ignored.
+
+## Rules that must always hold
+1. An image that changed only in the bytes that I ignore is never said to differ.
+2. If no more of a block's other bytes changed than it has sums left, I'm told that it differs.
+3. A block with no sums left is reported as unchecked, and never as agreeing.
+4. An ignored byte costs one sum, in its own block only, however often I name it, and the report
+   says what each exclusion cost.
+5. A damaged signature, or an image of another size, never passes.
+6. A signature depends only on the image and my two settings, and not on the machine or on how the
+   bytes arrived.
+7. Signing never harms the image, or leaves half a signature.
