@@ -1,0 +1,59 @@
+// Arithmetic in the finite field of the integers modulo a prime.
+
+// The prime is 15 * 2^27 + 1. A product of two elements fits in an Int.
+pub const prime = 2_013_265_921
+
+// The powers of this number run through every element but 0. It's a large one, since with a small
+// one, such as 31, small changes to two neighboring bytes could cancel in a single sum.
+pub const generator = 1_234_567_895
+
+pub type Element = u32 where it < prime
+
+pub fn add(a: Element, b: Element) -> Element {
+  claim result == (a + b) % prime
+
+  u32((Int(a) + b) % prime)
+}
+
+pub fn subtract(a: Element, b: Element) -> Element {
+  claim result == (a + prime - b) % prime
+
+  u32((Int(a) + prime - b) % prime)
+}
+
+pub fn multiply(a: Element, b: Element) -> Element {
+  claim result == a * b % prime
+
+  u32(Int(a) * b % prime)
+}
+
+// Returns the generator to the power `n`.
+pub fn point(n: Size) -> Element {
+  claim result == exact_point(n) % prime
+  decreases n
+
+  if n == 0 { return 1 }
+  root = point(n / 2)
+  square = multiply(root, root)
+  proof power_of_sum(generator, n / 2, n / 2)
+  proof product_of_remainders(exact_point(n / 2), exact_point(n / 2))
+  if n % 2 == 0 { return square }
+
+  proof product_of_remainders(exact_point(n - 1), generator)
+  multiply(square, generator)
+}
+
+// Proofs work with whole numbers of any size, and take the remainder last.
+pub spec fn exact_point(n: Int) -> Int {
+  claim result >= 1
+
+  Int(generator).power(n)
+}
+
+pub proof fn product_of_remainders(a: Int, b: Int) {
+  require a >= 0, b >= 0
+
+  claim (a % prime) * (b % prime) % prime == a * b % prime
+
+  prove a * b == (a % prime) * (b % prime) + prime * ((a / prime) * b + (a % prime) * (b / prime))
+}

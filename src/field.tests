@@ -1,0 +1,14 @@
+test "arithmetic wraps at the prime" {
+  expect add(prime - 1, 2) == 1
+  expect subtract(1, 2) == prime - 1
+  expect multiply(prime - 1, prime - 1) == 1
+}
+
+test "the modulus is prime" {
+  for divisor in 2..=Int(prime).isqrt() { expect prime % divisor != 0 }
+}
+
+test "the generator's powers don't repeat before they've been through the whole field" {
+  expect point(prime - 1) == 1
+  for factor in [2, 3, 5] { expect point((prime - 1) / factor) != 1 }
+}

@@ -1,0 +1,59 @@
+// The weighted sums of a block. The byte at position i has the point generator^i, and its weight in
+// sum number j is that point to the power j. Sums are numbered from 1.
+import ./field { Element, exact_point, prime }
+
+pub const max_block_size = 1 << 27
+pub const max_count = 65_535
+
+pub type Count = Int where 1 <= it <= max_count
+
+// What some bytes add to one of a block's sums, if they begin at `start` in that block.
+pub spec fn exact_sum(bytes: [u8], start: Int, number: Int) -> Int {
+  claim result >= 0
+
+  last = bytes.last() else return 0
+  at = bytes.size - 1
+  exact_sum(bytes[..at], start, number) + last * exact_point((start + at) * number)
+}
+
+pub spec fn are_sums_of(sums: [Element], bytes: [u8], start: Int) -> Bool {
+  every j, sum in sums { sum == exact_sum(bytes, start, j + 1) % prime }
+}
+
+// Returns what some bytes add to each of a block's sums, if they begin at `start` in that block.
+pub fn plain_sums(bytes: [u8], start: Size, count: Count) -> List<Element> {
+  require start + bytes.size <= max_block_size
+
+  claim result.size == count and are_sums_of(result, bytes, start)
+
+  var sums = List<Element>()
+  for j in 0..count {
+    invariant sums.size == j and are_sums_of(sums, bytes, start)
+
+    sums.push(plain_sum(bytes, start, j + 1))
+  }
+
+  sums
+}
+
+fn plain_sum(bytes: [u8], start: Size, number: Count) -> Element {
+  require start + bytes.size <= max_block_size
+
+  claim result == exact_sum(bytes, start, number) % prime
+
+  step = field.point(number)
+  var sum: Element = 0, weight = field.point(start * number)
+  for at, byte in bytes {
+    invariant weight == exact_point((start + at) * number) % prime
+    invariant sum == exact_sum(bytes[..at], start, number) % prime
+
+    spec exponent = (start + at) * number
+    proof field.product_of_remainders(byte, exact_point(exponent))
+    proof field.product_of_remainders(exact_point(exponent), exact_point(number))
+    proof power_of_sum(field.generator, exponent, number)
+    sum = field.add(sum, field.multiply(byte, weight))
+    weight = field.multiply(weight, step)
+  }
+
+  sum
+}
