@@ -57,3 +57,12 @@ pub proof fn product_of_remainders(a: Int, b: Int) {
 
   prove a * b == (a % prime) * (b % prime) + prime * ((a / prime) * b + (a % prime) * (b / prime))
 }
+
+pub proof fn congruent_products(a: Int, same_as_a: Int, b: Int, same_as_b: Int) {
+  require (a - same_as_a) % prime == 0, (b - same_as_b) % prime == 0
+
+  claim (a * b - same_as_a * same_as_b) % prime == 0
+
+  prove a * b - same_as_a * same_as_b
+    == prime * ((a - same_as_a) / prime * b + (b - same_as_b) / prime * same_as_a)
+}

@@ -1,0 +1,68 @@
+// Compares a block's sums with the signed ones, while staying blind to some of its bytes.
+//
+// Subtracting the signed sums leaves the weighted sums of the changes alone. If a byte has the
+// point x, then its change c adds c * x^j to sum j. So in sum[j + 1] - x * sum[j] that change is
+// gone, whatever it was, and a change at any other point y is just scaled by y - x, which isn't 0.
+// The result is a list of weighted sums again, with one sum fewer.
+import ./field { Element, exact_point, prime }
+import ./sums { max_block_size }
+
+// Where a byte is, counted from the start of its block.
+pub type Position = Int where 0 <= it < max_block_size
+
+pub type Verdict = agrees | differs | unchecked
+
+// What's left of the difference between two lists of sums, once the ignored bytes are canceled.
+spec fn leftover(signed: [Element], seen: [Element], ignored: [Position], j: Int) -> Int {
+  decreases ignored.size
+
+  last = ignored.last() else return (seen.get(j) else 0) - (signed.get(j) else 0)
+  earlier = ignored[..ignored.size - 1]
+  leftover(signed, seen, earlier, j + 1) - exact_point(last) * leftover(signed, seen, earlier, j)
+}
+
+pub fn judge(signed: [Element], seen: [Element], ignored: [Position]) -> Verdict {
+  require seen.size == signed.size
+
+  claim (result == :unchecked) == (ignored.size >= signed.size)
+  claim if ignored.size < signed.size {
+    (result == :agrees) == every j in 0..signed.size - ignored.size {
+      leftover(signed, seen, ignored, j) % prime == 0
+    }
+  }
+
+  if ignored.size >= signed.size { return :unchecked }
+
+  var left = List.filled_by(signed.size, j => field.subtract(seen[j], signed[j]))
+  for done, position in ignored {
+    invariant left.size == signed.size - done
+    invariant every j, sum in left {
+      (sum - leftover(signed, seen, ignored[..done], j)) % prime == 0
+    }
+
+    spec before = left
+    left = cancel(left, field.point(position))
+    prove every j, sum in left {
+      (sum - leftover(signed, seen, ignored[..done + 1], j)) % prime == 0
+    } by {
+      field.congruent_products(
+        exact_point(position) % prime,
+        exact_point(position),
+        before[j],
+        leftover(signed, seen, ignored[..done], j),
+      )
+    }
+  }
+
+  if left.all(sum => sum == 0) { :agrees } else { :differs }
+}
+
+// Spends one sum to remove the influence of the byte that has this point.
+fn cancel(sums: [Element], point: Element) -> List<Element> {
+  require sums.size > 0
+
+  claim result.size == sums.size - 1
+  claim every j, sum in result { (sum - (sums[j + 1] - point * sums[j])) % prime == 0 }
+
+  List.filled_by(sums.size - 1, j => field.subtract(sums[j + 1], field.multiply(point, sums[j])))
+}
