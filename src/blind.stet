@@ -4,8 +4,11 @@
 // point x, then its change c adds c * x^j to sum j. So in sum[j + 1] - x * sum[j] that change is
 // gone, whatever it was, and a change at any other point y is just scaled by y - x, which isn't 0.
 // The result is a list of weighted sums again, with one sum fewer.
-import ./field { Element, exact_point, prime }
-import ./sums { max_block_size }
+part proofs/blind
+
+import ./field { Element, congruent_products, exact_point, prime }
+import ./proofs/points
+import ./sums { are_sums_of, exact_sum, max_block_size }
 
 // Where a byte is, counted from the start of its block.
 pub type Position = Int where 0 <= it < max_block_size
@@ -45,7 +48,7 @@ pub fn judge(signed: [Element], seen: [Element], ignored: [Position]) -> Verdict
     prove every j, sum in left {
       (sum - leftover(signed, seen, ignored[..done + 1], j)) % prime == 0
     } by {
-      field.congruent_products(
+      congruent_products(
         exact_point(position) % prime,
         exact_point(position),
         before[j],
@@ -65,4 +68,51 @@ fn cancel(sums: [Element], point: Element) -> List<Element> {
   claim every j, sum in result { (sum - (sums[j + 1] - point * sums[j])) % prime == 0 }
 
   List.filled_by(sums.size - 1, j => field.subtract(sums[j + 1], field.multiply(point, sums[j])))
+}
+
+// The number of bytes before `end` that changed, and aren't ignored.
+spec fn other_changes(original: [u8], image: [u8], ignored: [Int], end: Int) -> Int {
+  claim result >= 0
+
+  if end <= 0 { return 0 }
+  at = end - 1
+  is_other_change = image.get(at) != original.get(at) and not ignored.has(at)
+  other_changes(original, image, ignored, at) + if is_other_change { 1 } else { 0 }
+}
+
+// The program's two promises, for any block, any number of sums and any ignored positions.
+pub proof fn verdicts_are_right(
+  original: [u8],
+  image: [u8],
+  signed: [Element],
+  seen: [Element],
+  ignored: [Position],
+) {
+  require image.size == original.size, image.size <= max_block_size, seen.size == signed.size
+  require are_sums_of(signed, original, 0), are_sums_of(seen, image, 0)
+
+  spec changes = other_changes(original, image, ignored, image.size)
+  spec sums_left = signed.size - ignored.size
+
+  // Changes that are confined to ignored bytes never cause a failure.
+  claim if changes == 0 { judge(signed, seen, ignored) != :differs }
+
+  // Other changes are caught whenever they number no more than the sums that are left.
+  claim if 1 <= changes <= sums_left { judge(signed, seen, ignored) == :differs }
+
+  prove every j in 0..sums_left {
+    (leftover(signed, seen, ignored, j) - influence(original, image, ignored, j, image.size))
+        % prime
+      == 0
+  } by {
+    leftover_is_influence(original, image, signed, seen, ignored, j)
+  }
+
+  if changes == 0 {
+    prove every j in 0..sums_left { influence(original, image, ignored, j, image.size) == 0 } by {
+      ignored_changes_have_no_influence(original, image, ignored, j, image.size)
+    }
+  } else if changes <= sums_left {
+    few_changes_show(original, image, ignored, sums_left, image.size)
+  }
 }
