@@ -11,7 +11,7 @@ import crc
 import ./field { Element }
 import ./signature { BlockSize, Layout, Signature }
 
-const magic = "BLINDSUM"
+pub const magic = "BLINDSUM"
 const version = 1
 pub const header_size = 24
 
