@@ -1,0 +1,49 @@
+// The ranges of bytes that the user names, such as 0x1f0, 0x100-0x10f or 256+16.
+
+// The byte at `end` isn't in the range.
+pub data Range { start: Size, end: Size } where start < end
+
+pub fn Range.size(self) -> Size { @end - @start }
+
+Range is Shown {
+  fn text(self) -> Text {
+    if @size() == 1 { "0x{@start.hex(1)}" } else { "0x{@start.hex(1)}-0x{(@end - 1).hex(1)}" }
+  }
+}
+
+pub table Invalid | message: Str {
+  malformed       | "expected POSITION, FIRST-LAST or FIRST+LENGTH, in decimal or in hex with 0x"
+  leading_zero    | "write 0x before a hex number, and no 0 before a decimal one"
+  empty           | "the range has no bytes"
+  too_far         | "it's beyond the end of any image"
+}
+
+pub fn parse(text: Str) -> Range fails Invalid {
+  claim never panics
+
+  if text.cut('-') is (first, some(last)) {
+    return between(parse_number(first), parse_number(last) + 1)
+  }
+
+  (first, length) = text.cut('+')
+  start = parse_number(first)
+  between(start, start + if length is some(digits) { parse_number(digits) } else { 1 })
+}
+
+fn between(start: Size, end: Int) -> Range fails Invalid {
+  if end <= start { fail :empty }
+  Range { start, end: Size.of(end) else fail :too_far }
+}
+
+fn parse_number(text: Str) -> Size fails Invalid {
+  hex = text.strip_prefix("0x") else text.strip_prefix("0X")
+  radix = if hex is none { 10 } else { 16 }
+  digits = hex else text
+  if digits.is_empty() or digits.bytes.any(c => c.to_digit(radix) is none) { fail :malformed }
+
+  // An offset that's copied from a hex dump, such as 00000100, would name the wrong byte.
+  if hex is none and digits.size > 1 and digits[0] == '0' { fail :leading_zero }
+
+  number = digits.parse_digits(radix) else fail :too_far
+  Size.of(number) else fail :too_far
+}
