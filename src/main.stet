@@ -3,13 +3,18 @@ import cli
 import io
 import settings
 import system
+import ./blind { Verdict }
+import ./comparison
+import ./ranges { Range }
+import ./report
 import ./signature { BlockSize, Builder, Layout, Piece, Signature }
 import ./signature_file
 import ./sums
 
 // Makes checksums that still work when you later name bytes to ignore.
 type Command =
-  | sign(image: cli.FileOrDash, SignOptions)  // record an image's sums
+  | sign(image: cli.FileOrDash, SignOptions)                         // record an image's sums
+  | check(image: cli.FileOrDash, signature: cli.File, CheckOptions)  // compare an image with them
 
 data SignOptions {
   out: cli.File,             // where to save the signature
@@ -17,7 +22,12 @@ data SignOptions {
   block_size: Text = "64K",  // bytes in each block, up to 128M
 }
 
+data CheckOptions {
+  ignore: List<Text>,  // bytes to disregard, as in 0x1f0,0x100-0x10f,256+16
+}
+
 Command is cli.Cli
+CheckOptions is cli.Cli { ignore as "-i --ignore RANGES" }
 
 SignOptions is cli.Cli {
   out as "-o --out SIGNATURE", sums as "-s --sums N", block_size as "-b --block-size SIZE"
@@ -27,6 +37,12 @@ SignOptions is cli.Cli {
 type Trouble { message: Text }
 
 const trouble_code: u8 = 2
+
+table exit_code(verdict: Verdict) -> u8 {
+  :agrees    => 0
+  :differs   => 1
+  :unchecked => 3
+}
 
 fn sign(image: Path?, out: Path, layout: Layout) {
   // Nothing is saved until the whole image has been read, or over a file that should be kept.
@@ -67,9 +83,59 @@ fn refuse_to_destroy(image: Path?, out: Path) {
   }
 }
 
-fn sum_image(take image: io.Reader, layout: Layout) -> Signature {
+fn check(image: Path?, signature_path: Path, ignored: [Range]) -> Verdict {
+  signed = load_signature(signature_path)
+  if ignored.first_where(range => range.end > signed.image_size) is some(range) {
+    fail Trouble {
+      message: "--ignore {range}: the signed image's size is only {signed.image_size}",
+    }
+  }
+
+  seen = sum_image(io.reader_or_stdin(image), signed.layout, stop_after: signed.image_size)
+  if seen.image_size != signed.image_size {
+    io.write_stdout(report.describe_wrong_size(signed.image_size, seen.image_size))
+    return :differs
+  }
+
+  result = comparison.compare(signed, seen, ignored)
+  io.write_stdout(report.describe(result))
+  result.verdict()
+}
+
+fn chosen_ranges(options: CheckOptions) -> List<Range> {
+  var ignored = List<Range>()
+  for list in options.ignore {
+    for text in list.split(',') {
+      ignored.push(ranges.parse(text.trim()) catch e {
+        fail Trouble { message: "--ignore \"{text}\": {e.message}" }
+      })
+    }
+  }
+
+  ignored
+}
+
+// The header comes first, so that an image that's named here by mistake isn't read into memory.
+fn load_signature(path: Path) -> Signature {
+  var reader = io.reader(path)
+  {
+    _ = reader.fill(signature_file.header_size)
+    header = signature_file.decode_header(reader.buffered())
+    _ = reader.fill(header.file_size + 1)
+    signature_file.decode(reader.buffered())
+  } catch signature_file.Invalid(problem) {
+    fail Trouble { message: "\"{reader.name}\": {problem.message}" }
+  }
+}
+
+// It stops early once it has read more than `stop_after` bytes, since a device may never end.
+fn sum_image(
+  take image: io.Reader,
+  layout: Layout,
+  stop_after: Size = system.no_limit,
+) -> Signature {
   var builder = Builder(layout), offset: Size = 0
-  while image.next() is some(bytes) {
+  while offset <= stop_after and image.next() is some(bytes) {
     builder.add(Piece(layout, offset, bytes))
     offset += bytes.size
   }
@@ -83,6 +149,8 @@ fn run(command: Command) -> u8 {
       sign(image.path(), options.out.path(), chosen_layout(options))
       0
     }
+    :check(image, signature, options) =>
+      exit_code(check(image.path(), signature.path(), chosen_ranges(options)))
   }
 }
 

@@ -52,6 +52,85 @@ test "sign never saves over an image" with scenarios {
   })
 }
 
+// Signs the firmware in blocks of 16 bytes with 6 sums each, and checks another image against that.
+fn check_image(image: Str, options: Str) -> CommandResult {
+  expect run_command("sign fw -o sig -b 16 -s 6") == CommandResult {}
+  run_command("check - sig {options}", input: image)
+}
+
+const personalized = "boot....sn=4711;code....cal=93;.end"
+
+test "check passes an image once its serial number and calibration are ignored" with scenarios {
+  with_tool(() => {
+    expect check_image(personalized, each("-i 28-29 --ignore 0xb+4", "-i '0xb+4, 28-29'"))
+      == CommandResult {
+        stdout: """
+          ignored 0xb-0xe (4 bytes in block 0): used 4 sums
+          ignored 0x1c-0x1d (2 bytes in block 1): used 2 sums
+          block 0 (0x0-0xf): agrees, 2 of 6 sums left
+          block 1 (0x10-0x1f): agrees, 4 of 6 sums left
+          block 2 (0x20-0x22): agrees, 6 of 6 sums left
+          AGREES: any change to up to 2 bytes of a block would have been caught, apart from ignored ones
+
+          """,
+      }
+  })
+}
+
+test "check exits with 1 if the image differs, and with 3 if a block is unchecked" with scenarios {
+  with_tool(() => {
+    differs = check_image(personalized, "-i 11+4,28")
+    expect differs.exit_code == 1
+    expect differs.stdout.contains("block 1 (0x10-0x1f): differs, 5 of 6 sums left\n")
+    expect differs.stdout.ends_with("DIFFERS: changes found in 1 of 3 blocks\n")
+
+    unchecked = check_image(personalized, "-i 9+6,28+2")
+    expect unchecked.exit_code == 3
+    expect unchecked.stdout.contains("block 0 (0x0-0xf): unchecked, 0 of 6 sums left\n")
+  })
+}
+
+// Zeros add nothing to a sum, so only the size gives them away.
+test "an image of another size differs, whatever is ignored" with scenarios {
+  with_tool(() => {
+    expect check_image("{firmware}{Char(u8(0))}", each("", "-i 0-34")) == CommandResult {
+      exit_code: 1,
+      stdout: "DIFFERS: the image is longer than the signed one, which had 35 bytes\n",
+    }
+
+    expect check_image(firmware[..34], "-i 34") == CommandResult {
+      exit_code: 1,
+      stdout: "DIFFERS: the image has 34 bytes, and the signed one had 35\n",
+    }
+  })
+}
+
+test "check refuses bad ranges, and anything but an intact signature" with scenarios {
+  with_tool(() => {
+    expect check_image(firmware, "-i 34-35")
+      == trouble("--ignore 0x22-0x23: the signed image's size is only 35")
+    expect check_image(firmware, "-i 1,5-4") == trouble("--ignore \"5-4\": the range has no bytes")
+    expect run_command("check sig fw") == trouble("\"fw\": it isn't a signature")
+    expect run_command(each("check fw x", "check x sig"))
+      == trouble("\"x\": no such file or folder")
+
+    intact = encoded(firmware, 16, 6)
+    write_file("sig", each(intact + [0], copy intact[..intact.size - 1]))
+    expect run_command("check fw sig")
+      == trouble("\"sig\": the signature is damaged: it's too short or too long")
+  })
+}
+
+test "a header that promises a huge signature isn't believed" with scenarios {
+  with_tool(() => {
+    var file = encoded(firmware, 16, 6)
+    file.store_le64(16, 1 << 50)
+    write_file("sig", file)
+    expect run_command("check fw sig")
+      == trouble("\"sig\": the signature is damaged: it's too short or too long")
+  })
+}
+
 test "whatever fails, the signature is the old one or the new one" with scenarios {
   with_tool(() => {
     write_file("sig", encoded("older", 8, 2))
@@ -62,6 +141,6 @@ test "whatever fails, the signature is the old one or the new one" with scenario
 test "two commands at once act as if one ran after the other" with scenarios {
   with_tool(() => {
     write_file("sig", encoded("older", 8, 2))
-    check_concurrent("sign fw -o sig -b 16 -s 4", "sign fw -o sig -b 8 -s 1")
+    check_concurrent("sign fw -o sig -b 16 -s 4", each("sign fw -o sig -b 8 -s 1", "check fw sig"))
   })
 }

@@ -25,6 +25,19 @@ expect_exit 0 "$PROGRAM" sign image -o image.sig
 dd if=image bs=999 2> /dev/null | "$PROGRAM" sign - -o piped.sig
 cmp image.sig piped.sig
 
+cp image unit
+printf SN-12345 | dd of=unit bs=1 seek=65532 conv=notrunc 2> /dev/null
+expect_exit 0 "$PROGRAM" check image image.sig
+expect_exit 1 "$PROGRAM" check unit image.sig
+expect_exit 1 "$PROGRAM" check unit image.sig --ignore 0xfffc+7
+expect_exit 3 "$PROGRAM" check unit image.sig --ignore 0xfffc+68
+expect_exit 0 "$PROGRAM" check unit image.sig --ignore 0xfffc+8
+expect_text out 'ignored 0xfffc-0x10003 (8 bytes in blocks 0-1): used 8 sums'
+
+# Endless input ends the check, and a report that's lost isn't a success.
+expect_exit 1 "$PROGRAM" check - image.sig < /dev/zero
+expect_exit 2 sh -c '"$PROGRAM" check image image.sig > /dev/full'
+
 ln -s image link
 expect_exit 2 "$PROGRAM" sign image -o link
 expect_exit 2 "$PROGRAM" sign - -o image < link
