@@ -7,7 +7,7 @@ import ./blind { Verdict }
 import ./comparison
 import ./ranges { Range }
 import ./report
-import ./signature { BlockSize, Builder, Layout, Piece, Signature }
+import ./signature { BlockSize, Builder, Layout, Signature, Summer }
 import ./signature_file
 import ./sums
 
@@ -134,9 +134,10 @@ fn sum_image(
   layout: Layout,
   stop_after: Size = system.no_limit,
 ) -> Signature {
+  summer = Summer(layout)
   var builder = Builder(layout), offset: Size = 0
   while offset <= stop_after and image.next() is some(bytes) {
-    builder.add(Piece(layout, offset, bytes))
+    builder.add(summer.piece(offset, bytes))
     offset += bytes.size
   }
 

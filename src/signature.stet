@@ -1,5 +1,6 @@
 // The sums of a whole image, block by block. They're built from pieces that can be cut anywhere, so
 // neither the image nor a block has to be in memory at once.
+import ./fast_sums { Weights }
 import ./field { Element }
 import ./sums { Count, max_block_size }
 
@@ -17,12 +18,19 @@ pub data Signature { layout: Layout, image_size: Size, sums: List<Element> }
 // What a run of the image's bytes adds to the sums of each block that it touches.
 pub type Piece { offset: Size, size: Size, sums: List<Element> }
 
-pub fn Piece.new(layout: Layout, offset: Size, bytes: [u8]) -> Piece {
+// Works out pieces. It's made once for an image, since its table takes a while to fill.
+pub type Summer { block_size: BlockSize, weights: Weights }
+
+pub fn Summer.new(layout: Layout) -> Summer {
+  Summer { block_size: layout.block_size, weights: Weights(layout.sums_per_block) }
+}
+
+pub fn Summer.piece(self, offset: Size, bytes: [u8]) -> Piece {
   var piece = Piece { offset, size: bytes.size, sums: [] }, done: Size = 0
   while done < bytes.size {
-    start = (offset + done) % layout.block_size
-    end = min(done + layout.block_size - start, bytes.size)
-    piece.sums.append(sums.plain_sums(bytes[done..end], start, layout.sums_per_block))
+    start = (offset + done) % @block_size
+    end = min(done + @block_size - start, bytes.size)
+    piece.sums.append(@weights.sums(bytes[done..end], start))
     done = end
   }
 
@@ -56,7 +64,7 @@ pub fn Builder.finish(take self) -> Signature {
 // Signs an image that's in memory.
 pub fn Signature.of(layout: Layout, image: [u8]) -> Signature {
   var builder = Builder(layout)
-  builder.add(Piece(layout, 0, image))
+  builder.add(Summer(layout).piece(0, image))
   builder.finish()
 }
 

@@ -17,9 +17,10 @@ test "it doesn't matter where the image is cut" (
   count: Small,
 ) {
   layout = Layout { block_size: size, sums_per_block: min(count, size) }
+  summer = Summer(layout)
   var builder = Builder(layout), image = List<u8>()
   for bytes in pieces {
-    builder.add(Piece(layout, image.size, bytes))
+    builder.add(summer.piece(image.size, bytes))
     image.extend(bytes)
   }
 
