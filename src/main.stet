@@ -1,5 +1,6 @@
 // The command line, and all of the program's input and output.
 import cli
+import cores
 import io
 import settings
 import system
@@ -129,17 +130,30 @@ fn load_signature(path: Path) -> Signature {
 }
 
 // It stops early once it has read more than `stop_after` bytes, since a device may never end.
+type Chunks { reader: io.Reader, stop_after: Size, offset: Size = 0 }
+
+fn Chunks.next(edit self) -> (Size, List<u8>)? {
+  if @offset > @stop_after { return none }
+  bytes = try @reader.next()
+  start = @offset
+  @offset += bytes.size
+  (start, bytes)
+}
+
 fn sum_image(
   take image: io.Reader,
   layout: Layout,
   stop_after: Size = system.no_limit,
 ) -> Signature {
   summer = Summer(layout)
-  var builder = Builder(layout), offset: Size = 0
-  while offset <= stop_after and image.next() is some(bytes) {
-    builder.add(summer.piece(offset, bytes))
-    offset += bytes.size
-  }
+  (builder, _) = cores.fold_stream(
+    Chunks { reader: image, stop_after },
+    Chunks.next,
+    :in_order,
+    Builder(layout),
+    ((offset, bytes)) => summer.piece(offset, bytes),
+    (edit so_far, take piece) => so_far.add(piece),
+  )
 
   builder.finish()
 }
