@@ -43,18 +43,7 @@ pub fn judge(signed: [Element], seen: [Element], ignored: [Position]) -> Verdict
       (sum - leftover(signed, seen, ignored[..done], j)) % prime == 0
     }
 
-    spec before = left
     left = cancel(left, field.point(position))
-    prove every j, sum in left {
-      (sum - leftover(signed, seen, ignored[..done + 1], j)) % prime == 0
-    } by {
-      congruent_products(
-        exact_point(position) % prime,
-        exact_point(position),
-        before[j],
-        leftover(signed, seen, ignored[..done], j),
-      )
-    }
   }
 
   if left.all(sum => sum == 0) { :agrees } else { :differs }

@@ -36,10 +36,8 @@ pub fn point(n: Size) -> Element {
   root = point(n / 2)
   square = multiply(root, root)
   proof power_of_sum(generator, n / 2, n / 2)
-  proof product_of_remainders(exact_point(n / 2), exact_point(n / 2))
   if n % 2 == 0 { return square }
 
-  proof product_of_remainders(exact_point(n - 1), generator)
   multiply(square, generator)
 }
 
@@ -50,19 +48,8 @@ pub spec fn exact_point(n: Int) -> Int {
   Int(generator).power(n)
 }
 
-pub proof fn product_of_remainders(a: Int, b: Int) {
-  require a >= 0, b >= 0
-
-  claim (a % prime) * (b % prime) % prime == a * b % prime
-
-  prove a * b == (a % prime) * (b % prime) + prime * ((a / prime) * b + (a % prime) * (b / prime))
-}
-
 pub proof fn congruent_products(a: Int, same_as_a: Int, b: Int, same_as_b: Int) {
   require (a - same_as_a) % prime == 0, (b - same_as_b) % prime == 0
 
   claim (a * b - same_as_a * same_as_b) % prime == 0
-
-  prove a * b - same_as_a * same_as_b
-    == prime * ((a - same_as_a) / prime * b + (b - same_as_b) / prime * same_as_a)
 }

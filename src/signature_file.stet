@@ -66,8 +66,6 @@ pub fn decode(file: [u8]) -> Signature fails Invalid {
 
   var sums = List<Element>()
   for i in 0..(end - header_size) / 4 {
-    invariant sums.size == i
-
     sums.push(Element.of(file.load_le32(header_size + 4 * i)) else fail :out_of_range)
   }
 

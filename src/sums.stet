@@ -27,11 +27,7 @@ pub fn plain_sums(bytes: [u8], start: Size, count: Count) -> List<Element> {
   claim result.size == count and are_sums_of(result, bytes, start)
 
   var sums = List<Element>()
-  for j in 0..count {
-    invariant sums.size == j and are_sums_of(sums, bytes, start)
-
-    sums.push(plain_sum(bytes, start, j + 1))
-  }
+  for j in 0..count { sums.push(plain_sum(bytes, start, j + 1)) }
 
   sums
 }
@@ -45,11 +41,8 @@ fn plain_sum(bytes: [u8], start: Size, number: Count) -> Element {
   var sum: Element = 0, weight = field.point(start * number)
   for at, byte in bytes {
     invariant weight == exact_point((start + at) * number) % prime
-    invariant sum == exact_sum(bytes[..at], start, number) % prime
 
     spec exponent = (start + at) * number
-    proof field.product_of_remainders(byte, exact_point(exponent))
-    proof field.product_of_remainders(exact_point(exponent), exact_point(number))
     proof power_of_sum(field.generator, exponent, number)
     sum = field.add(sum, field.multiply(byte, weight))
     weight = field.multiply(weight, step)

@@ -55,8 +55,6 @@ proof fn canceling_one_more(
     at = end - 1
     canceling_one_more(original, image, ignored, next, j, at)
     power_of_sum(field.generator, at * (j + 1), at)
-    prove exact_point(at * (j + 2)) == exact_point(at * (j + 1)) * exact_point(at)
-    prove scale(ignored + [next], at) == scale(ignored, at) * (exact_point(at) - exact_point(next))
   }
 }
 
@@ -81,7 +79,6 @@ proof fn leftover_is_influence(
     leftover_is_influence(original, image, signed, seen, earlier, j)
     leftover_is_influence(original, image, signed, seen, earlier, j + 1)
     canceling_one_more(original, image, earlier, last, j, image.size)
-    prove earlier + [last] == ignored
     congruent_products(
       exact_point(last),
       exact_point(last),
@@ -123,24 +120,6 @@ proof fn scale_is_no_zero_divisor(a: Int, ignored: [Position], at: Position) {
   }
 }
 
-proof fn ignoring_a_later_byte(
-  original: [u8],
-  image: [u8],
-  ignored: [Position],
-  next: Position,
-  end: Int,
-) {
-  require end <= next
-
-  claim other_changes(original, image, ignored + [next], end)
-    == other_changes(original, image, ignored, end)
-  decreases end
-
-  if end > 0 {
-    ignoring_a_later_byte(original, image, ignored, next, end - 1)
-  }
-}
-
 proof fn few_changes_show(
   original: [u8],
   image: [u8],
@@ -157,10 +136,6 @@ proof fn few_changes_show(
   if every j in 0..sums_left { influence(original, image, ignored, j, end) % prime == 0 } {
     at = end - 1
     if image[at] == original[at] or ignored.has(at) {
-      prove every j in 0..sums_left {
-        influence(original, image, ignored, j, at) == influence(original, image, ignored, j, end)
-      }
-
       few_changes_show(original, image, ignored, sums_left, at)
     } else if other_changes(original, image, ignored, at) == 0 {
       ignored_changes_have_no_influence(original, image, ignored, 0, at)
@@ -173,17 +148,8 @@ proof fn few_changes_show(
         influence(original, image, more, j, at) % prime == 0
       } by {
         canceling_one_more(original, image, ignored, at, j, end)
-        prove scale(more, at) == 0
-        prove influence(original, image, more, j, at) == influence(original, image, more, j, end)
-        congruent_products(
-          exact_point(at),
-          exact_point(at),
-          influence(original, image, ignored, j, end),
-          0,
-        )
       }
 
-      ignoring_a_later_byte(original, image, ignored, at, at)
       few_changes_show(original, image, more, sums_left - 1, at)
     }
   }

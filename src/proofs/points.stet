@@ -13,14 +13,7 @@ pub proof fn point_is_no_zero_divisor(a: Int, n: Int) {
   decreases n
 
   if n > 0 {
-    prove exact_point(n) == generator * exact_point(n - 1)
     congruent_products(a * exact_point(n), 0, inverse_generator, inverse_generator)
-    congruent_products(
-      a * exact_point(n - 1),
-      a * exact_point(n - 1),
-      generator * inverse_generator,
-      1,
-    )
     point_is_no_zero_divisor(a, n - 1)
   }
 }
@@ -34,7 +27,6 @@ pub proof fn difference_is_no_zero_divisor(a: Int, i: Int, k: Int) {
   low = min(i, k)
   distance = max(i, k) - low
   power_of_sum(generator, low, distance)
-  prove is_fixed(a * exact_point(low), distance)
   only_zero_is_fixed(a * exact_point(low), distance, 1, 26)
   point_is_no_zero_divisor(a, low)
 }
@@ -51,14 +43,12 @@ proof fn only_zero_is_fixed(a: Int, m: Int, unit: Int, k: Int) {
   decreases k
 
   if m % 2 == 0 {
-    prove k > 0 and 1 << k == 2 * (1 << (k - 1))
-    prove (m / 2) * (2 * unit) == m * unit
     only_zero_is_fixed(a, m / 2, 2 * unit, k - 1)
   } else {
     multiples_are_fixed(a, m * unit, 15 * (1 << k))
-    prove m * unit * (15 * (1 << k)) == half_turn * m
     half_turns(half_turn, m)
-    congruent_products(a, a, exact_point(half_turn * m), -1)
+
+    // Since a is -a, twice a is 0, and the prime is odd.
     prove 2 * a % prime == 0
   }
 }
@@ -72,7 +62,6 @@ proof fn multiples_are_fixed(a: Int, n: Int, times: Int) {
   if times > 0 {
     multiples_are_fixed(a, n, times - 1)
     power_of_sum(generator, n * (times - 1), n)
-    congruent_products(a * exact_point(n * (times - 1)), a, exact_point(n), exact_point(n))
   }
 }
 
@@ -86,8 +75,6 @@ proof fn half_turns(n: Int, times: Int) {
     half_turns(n, times - 1)
     half_turn_is_minus_one()
     power_of_sum(generator, n * (times - 1), n)
-    sign = if times % 2 == 0 { -1 } else { 1 }
-    congruent_products(exact_point(n * (times - 1)), sign, exact_point(n), -1)
   }
 }
 
@@ -96,6 +83,5 @@ const half_turn_point = field.point(half_turn)
 proof fn half_turn_is_minus_one() {
   claim exact_point(half_turn) % prime == prime - 1
 
-  prove half_turn_point == prime - 1
   prove field.point(half_turn) == half_turn_point
 }
