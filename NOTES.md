@@ -16,3 +16,13 @@
 6. A signature depends only on the image and my two settings, and not on the machine or on how the
    bytes arrived.
 7. Signing never harms the image, or leaves half a signature.
+
+## Other rules
+- Exclusions are charged and listed in the order of their first bytes, whatever order they were
+  given in. A byte that's named twice is charged to the first in that order.
+- A range that reaches past the signed image's end is refused, and so is a decimal number with a
+  leading 0, which may be a hex offset that lacks its 0x.
+- An image of another size is reported as differing, with no report on its blocks, even if the
+  missing bytes are ignored.
+- A short last block has as many sums as any other. An empty image has no blocks, and agrees.
+- Blocks are numbered from 0.

@@ -2,7 +2,10 @@
 // sum number j is that point to the power j. Sums are numbered from 1.
 import ./field { Element, exact_point, prime }
 
+// Up to this size, every byte is proved to have a point of its own.
 pub const max_block_size = 1 << 27
+
+// The count has two bytes in a signature file.
 pub const max_count = 65_535
 
 pub type Count = Int where 1 <= it <= max_count
