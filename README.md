@@ -32,7 +32,7 @@ from the signature.
 The image can be `-`, for standard input.
 
 `blindsum sign IMAGE -o SIGNATURE` saves a signature. It replaces an older signature or an empty
-file, but no other file. With the defaults, a signature is 0.4% of the image's size.
+file, but no other file, and no device. With the defaults, a signature is 0.4% of the image's size.
 - `-s`, `--sums N`: the sums for each block, from 1 to 65535, and no more than the block's size. The
   default is 64. Choose more than the number of bytes that anyone will ignore in one block.
 - `-b`, `--block-size SIZE`: up to 128M. The default is 64K, which is 65,536 bytes.

@@ -72,11 +72,13 @@ fn chosen_layout(options: SignOptions) -> Layout {
 // A slip in the arguments mustn't cost an image, so only a signature or an empty file is replaced.
 fn refuse_to_destroy(image: Path?, out: Path) {
   stat = io.stat(out) else return
-  if stat.kind != :file or stat.size == 0 { return }
-
   if image is some(path) and io.is_same_file(path, out) {
     fail Trouble { message: "--out is the image itself" }
   }
+
+  // A device would be written in place, and it may be a flash chip or a card.
+  if stat.kind is :block_device | :char_device { fail Trouble { message: "--out is a device" } }
+  if stat.kind != :file or stat.size == 0 { return }
 
   start = io.open(out).read_exact(0, signature_file.magic.size)
   if start != signature_file.magic.bytes {

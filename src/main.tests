@@ -44,6 +44,7 @@ test "sign never saves over an image" with scenarios {
   with_tool(() => {
     refusal = trouble("--out names a file that isn't a signature, so it won't be replaced")
     write_file("empty", "")
+    expect run_command("sign empty -o empty") == trouble("--out is the image itself")
     expect run_command("sign fw -o empty") == CommandResult {}
     expect run_command("sign empty -o fw") == refusal
     expect run_command("sign - -o fw", input: firmware) == refusal

@@ -42,6 +42,9 @@ ln -s image link
 expect_exit 2 "$PROGRAM" sign image -o link
 expect_exit 2 "$PROGRAM" sign - -o image < link
 seq 100000 | cmp - image
+expect_exit 2 "$PROGRAM" sign image -o /dev/null
+expect_text err 'is a device'
+"$PROGRAM" sign image -o /dev/stdout | cmp - image.sig
 
 expect_exit 2 "$PROGRAM" sign missing -o missing.sig
 expect_text err 'no such file or folder'
