@@ -26,3 +26,5 @@
   missing bytes are ignored.
 - A short last block has as many sums as any other. An empty image has no blocks, and agrees.
 - Blocks are numbered from 0.
+- `--out` can't be the image, by any name or as standard input. A pipe doesn't say where its bytes
+  come from, so then `--out` is refused if it has the same bytes as the image, unless it's empty.

@@ -52,7 +52,10 @@ fn sign(image: Path?, out: Path, layout: Layout) {
   }
 
   refuse_to_destroy(image, out)
-  signed = sum_image(io.reader_or_stdin(image), layout)
+  reader = io.reader_or_stdin(image)
+  is_pipe = reader.size() is none
+  signed = sum_image(reader, layout)
+  if is_pipe { refuse_to_destroy_source(signed, out) }
   io.save(out, signature_file.encode(signed))
 }
 
@@ -72,9 +75,7 @@ fn chosen_layout(options: SignOptions) -> Layout {
 // A slip in the arguments mustn't cost an image, so only a signature or an empty file is replaced.
 fn refuse_to_destroy(image: Path?, out: Path) {
   stat = io.stat(out) else return
-  if image is some(path) and io.is_same_file(path, out) {
-    fail Trouble { message: "--out is the image itself" }
-  }
+  if is_the_image(image, out, stat) { fail Trouble { message: "--out is the image itself" } }
 
   // A device would be written in place, and it may be a flash chip or a card.
   if stat.kind is :block_device | :char_device { fail Trouble { message: "--out is a device" } }
@@ -83,6 +84,26 @@ fn refuse_to_destroy(image: Path?, out: Path) {
   start = io.open(out).read_exact(0, signature_file.magic.size)
   if start != signature_file.magic.bytes {
     fail Trouble { message: "--out names a file that isn't a signature, so it won't be replaced" }
+  }
+}
+
+fn is_the_image(image: Path?, out: Path, stat: io.Stat) -> Bool {
+  if image is some(path) { return io.is_same_file(path, out) }
+
+  match Stdin.stat_file() {
+    :ok(input) => input.is_same_file(stat)
+    // A file counts as a stream too if it's open for writing, or some of it has been read.
+    :stream => io.is_same_file("/dev/stdin", out)
+  }
+}
+
+// A pipe doesn't say which file it's fed from, so a file that has the image's bytes is kept.
+fn refuse_to_destroy_source(signed: Signature, out: Path) {
+  stat = io.stat(out) else return
+  if stat.kind != :file or stat.size == 0 or stat.size != signed.image_size { return }
+
+  if sum_image(io.reader(out), signed.layout) == signed {
+    fail Trouble { message: "--out has the same bytes as the image, so it won't be replaced" }
   }
 }
 

@@ -53,6 +53,20 @@ test "sign never saves over an image" with scenarios {
   })
 }
 
+test "sign keeps a signature that's piped in as the image, and no other" with scenarios {
+  with_tool(() => {
+    older = encoded("older", 8, 2)
+    write_file("sig", older)
+    expect run_command("sign - -o sig", input: older)
+      == trouble("--out has the same bytes as the image, so it won't be replaced")
+    expect read_file_bytes("sig") == older
+
+    other = encoded("other", 8, 2)
+    expect run_command("sign - -o sig", input: other) == CommandResult {}
+    expect read_file_bytes("sig") == encoded(other, 65_536, 64)
+  })
+}
+
 // Signs the firmware in blocks of 16 bytes with 6 sums each, and checks another image against that.
 fn check_image(image: Str, options: Str) -> CommandResult {
   expect run_command("sign fw -o sig -b 16 -s 6") == CommandResult {}

@@ -46,6 +46,31 @@ expect_exit 2 "$PROGRAM" sign image -o /dev/null
 expect_text err 'is a device'
 "$PROGRAM" sign image -o /dev/stdout | cmp - image.sig
 
+# An image on standard input is kept even if it's a file that --out may otherwise replace.
+: > empty
+for original in empty image.sig; do
+  cp "$original" own
+  ln -f own hard
+  ln -sf own soft
+  for name in own hard soft; do
+    expect_exit 2 "$PROGRAM" sign - -o "$name" < own
+    expect_text err 'is the image itself'
+    expect_exit 2 "$PROGRAM" sign - -o "$name" <> own
+    expect_text err 'is the image itself'
+    { dd bs=1 count=1 > /dev/null 2>&1; expect_exit 2 "$PROGRAM" sign - -o "$name"; } < own
+    expect_text err 'is the image itself'
+    cmp "$original" "$name"
+  done
+
+  # A copy is another file.
+  expect_exit 0 "$PROGRAM" sign - -o own < "$original"
+  expect_exit 0 "$PROGRAM" check "$original" own
+done
+
+cp image.sig own
+expect_exit 2 sh -c 'cat own | "$PROGRAM" sign - -o own'
+cmp image.sig own
+
 expect_exit 2 "$PROGRAM" sign missing -o missing.sig
 expect_text err 'no such file or folder'
 
