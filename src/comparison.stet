@@ -1,14 +1,8 @@
-// Compares an image's signature with the published one, and accounts for the sums that the
-// exclusions use up.
-import ./blind { Position, Verdict }
+// Compares an image's signature with the published one, block by block.
+import ./blind { Verdict }
+import ./ledger { Exclusion, Ledger }
 import ./ranges { Range }
 import ./signature { Layout, Signature }
-
-pub data Exclusion {
-  range: Range,
-  repeated_bytes: Size,  // how many at its start an earlier exclusion has too
-  sums_used: Size = 0,
-}
 
 // Neighboring blocks that have the same result.
 pub data Run { first_block: Size, block_count: Size, verdict: Verdict, sums_left: Size }
@@ -26,52 +20,14 @@ pub fn compare(signed: Signature, seen: Signature, ignored: [Range]) -> Comparis
   require ignored.all(range => range.end <= signed.image_size)
 
   layout = signed.layout
-  var ledger = Ledger { exclusions: without_overlaps(ignored) }, runs = List<Run>()
+  var accounts = Ledger(layout, ignored), runs = List<Run>()
   for block in 0..layout.block_count(signed.image_size) {
-    positions = ledger.spend_sums(layout, block)
+    positions = accounts.spend_sums()
     verdict = blind.judge(signed.block_sums(block), seen.block_sums(block), positions)
     record(edit runs, block, verdict, layout.sums_per_block - positions.size)
   }
 
-  Comparison { layout, image_size: signed.image_size, exclusions: take ledger.exclusions, runs }
-}
-
-// Gives each byte to the first range that has it, in the order of their starts.
-fn without_overlaps(ignored: [Range]) -> List<Exclusion> {
-  var exclusions = List<Exclusion>(), covered_to: Size = 0
-  for range in ignored.sorted_by(range => range.start) {
-    repeated_bytes = (covered_to - range.start).clamp(0, range.size())
-    exclusions.push(Exclusion { range, repeated_bytes })
-    covered_to = max(covered_to, range.end)
-  }
-
-  exclusions
-}
-
-// The exclusions before `next` have been paid for in full.
-type Ledger { exclusions: List<Exclusion>, next: Size = 0 }
-
-// Charges a sum for each of a block's ignored bytes, until they run out, and returns those bytes'
-// positions. The blocks have to come in order.
-fn Ledger.spend_sums(edit self, layout: Layout, block: Size) -> List<Position> {
-  block_start = block * layout.block_size
-  block_end = block_start + layout.block_size
-  var positions = List<Position>()
-  while @next < @exclusions.size {
-    edit exclusion = @exclusions[@next]
-    start = max(exclusion.range.start + exclusion.repeated_bytes, block_start)
-    end = min(exclusion.range.end, block_end)
-    sums_left = layout.sums_per_block - positions.size
-    for offset in start..min(end, start + sums_left) {
-      positions.push(offset - block_start)
-      exclusion.sums_used += 1
-    }
-
-    if exclusion.range.end > block_end { break }
-    @next += 1
-  }
-
-  positions
+  Comparison { layout, image_size: signed.image_size, exclusions: accounts.exclusions, runs }
 }
 
 fn record(edit runs: List<Run>, block: Size, verdict: Verdict, sums_left: Size) {

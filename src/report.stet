@@ -1,6 +1,7 @@
 // The result of a check, in words: a line for each exclusion, one for each run of blocks with the
 // same result, and the verdict.
-import ./comparison { Comparison, Exclusion, Run }
+import ./comparison { Comparison, Run }
+import ./ledger { Exclusion }
 import ./ranges { Range }
 
 pub fn describe(result: Comparison) -> Text {
