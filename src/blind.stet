@@ -60,7 +60,7 @@ fn cancel(sums: [Element], point: Element) -> List<Element> {
 }
 
 // The number of bytes before `end` that changed, and aren't ignored.
-spec fn other_changes(original: [u8], image: [u8], ignored: [Int], end: Int) -> Int {
+pub spec fn other_changes(original: [u8], image: [u8], ignored: [Int], end: Int) -> Int {
   claim result >= 0
 
   if end <= 0 { return 0 }

@@ -1,8 +1,11 @@
 // Compares an image's signature with the published one, block by block.
-import ./blind { Verdict }
-import ./ledger { Exclusion, Ledger }
+part proofs/comparison
+
+import ./blind { Position, Verdict }
+import ./ledger { Exclusion, Ledger, are_accounts_of, is_named, named_bytes }
 import ./ranges { Range }
 import ./signature { Layout, Signature }
+import ./sums
 
 // Neighboring blocks that have the same result.
 pub data Run { first_block: Size, block_count: Size, verdict: Verdict, sums_left: Size }
@@ -15,19 +18,117 @@ pub data Comparison {
   runs: List<Run>,
 }
 
+pub spec fn Run.end(self) -> Int { @first_block + @block_count }
+
+// Whether each of the first `count` blocks is in exactly one run.
+pub spec fn are_runs_of(runs: [Run], count: Int) -> Bool {
+  (if runs.last() is some(last) { last.end() } else { 0 }) == count and every i, run in runs {
+    run.block_count > 0 and run.first_block == if i == 0 { 0 } else { runs[i - 1].end() }
+  }
+}
+
+// How many of the bytes from `from` up to `end` changed, and aren't ignored.
+pub spec fn unnamed_changes(
+  original: [u8],
+  image: [u8],
+  ignored: [Range],
+  from: Int,
+  end: Int,
+) -> Int {
+  claim result >= 0
+  decreases end - from
+
+  if end <= from { return 0 }
+  at = end - 1
+  counts = image.get(at) != original.get(at) and not is_named(ignored, at)
+  unnamed_changes(original, image, ignored, from, at) + if counts { 1 } else { 0 }
+}
+
+pub spec fn changes_in_block(
+  original: [u8],
+  image: [u8],
+  ignored: [Range],
+  layout: Layout,
+  block: Int,
+) -> Int {
+  start = block * layout.block_size
+  unnamed_changes(original, image, ignored, start, min(start + layout.block_size, image.size))
+}
+
+// The spec's promises about one block, whichever two images have these signatures.
+pub spec fn keeps_promises(
+  signed: Signature,
+  seen: Signature,
+  ignored: [Range],
+  block: Int,
+  verdict: Verdict,
+  left: Int,
+) -> Bool {
+  left == ledger.sums_left(ignored, signed.layout, block)
+    and (verdict == :unchecked) == (left == 0)
+    and every original: List<u8> {
+      every image: List<u8> {
+        if signed.is_of(original) and seen.is_of(image) {
+          changes = changes_in_block(original, image, ignored, signed.layout, block)
+          (if changes == 0 { verdict != :differs })
+            and (if 1 <= changes <= left { verdict == :differs })
+        }
+      }
+    }
+}
+
 pub fn compare(signed: Signature, seen: Signature, ignored: [Range]) -> Comparison {
   require seen.layout == signed.layout, seen.image_size == signed.image_size
   require ignored.all(range => range.end <= signed.image_size)
 
+  claim result.layout == signed.layout and result.image_size == signed.image_size
+  claim are_runs_of(result.runs, signed.layout.block_count(signed.image_size))
+  claim every run in result.runs {
+    every block in run.first_block..run.end() {
+      keeps_promises(signed, seen, ignored, block, run.verdict, run.sums_left)
+    }
+  }
+
+  claim are_accounts_of(
+    result.exclusions,
+    ignored.sorted_by(range => range.start),
+    signed.layout,
+    signed.layout.block_count(signed.image_size) * signed.layout.block_size,
+  )
+
+  // The books balance: the exclusions are charged just the sums that the blocks have lost.
+  claim ledger.total_cost(result.exclusions) == sums_lost(result.runs, signed.layout)
+
   layout = signed.layout
   var accounts = Ledger(layout, ignored), runs = List<Run>()
   for block in 0..layout.block_count(signed.image_size) {
+    invariant accounts.layout == layout and accounts.block == block
+    invariant accounts.ranges == ignored.sorted_by(range => range.start)
+    invariant are_runs_of(runs, block)
+    invariant ledger.total_cost(accounts.exclusions) == sums_lost(runs, layout)
+    invariant every run in runs {
+      every earlier in run.first_block..run.end() {
+        keeps_promises(signed, seen, ignored, earlier, run.verdict, run.sums_left)
+      }
+    }
+
     positions = accounts.spend_sums()
     verdict = blind.judge(signed.block_sums(block), seen.block_sums(block), positions)
+    proof order_is_ignored(
+      accounts.ranges,
+      ignored,
+      block * layout.block_size,
+      block * layout.block_size + layout.block_size,
+    )
+    proof block_keeps_promises(signed, seen, ignored, block, positions, verdict)
     record(edit runs, block, verdict, layout.sums_per_block - positions.size)
   }
 
   Comparison { layout, image_size: signed.image_size, exclusions: accounts.exclusions, runs }
+}
+
+pub spec fn sums_lost(runs: [Run], layout: Layout) -> Int {
+  runs.sum(run => run.block_count * (layout.sums_per_block - run.sums_left))
 }
 
 fn record(edit runs: List<Run>, block: Size, verdict: Verdict, sums_left: Size) {

@@ -60,6 +60,10 @@ pub spec fn are_accounts_of(
   }
 }
 
+pub spec fn total_cost(exclusions: [Exclusion]) -> Int {
+  exclusions.sum(exclusion => exclusion.sums_used)
+}
+
 // ## The code
 
 // The blocks before `block`, and the exclusions before `next`, have been paid for in full.
@@ -76,7 +80,7 @@ pub type Ledger {
 
 // Gives each byte to the first range that has it, in the order of their starts.
 pub fn Ledger.new(layout: Layout, ignored: [Range]) -> Ledger {
-  claim result.layout == layout and result.block == 0
+  claim result.layout == layout and result.block == 0 and total_cost(result.exclusions) == 0
   claim result.ranges == ignored.sorted_by(range => range.start)
 
   ranges = ignored.sorted_by(range => range.start)
@@ -103,6 +107,7 @@ pub fn Ledger.new(layout: Layout, ignored: [Range]) -> Ledger {
 pub fn Ledger.spend_sums(edit self) -> List<Position> {
   claim @layout == old @layout and @ranges == old @ranges and @block == old @block + 1
   claim @layout.sums_per_block - result.size == sums_left(@ranges, @layout, old @block)
+  claim total_cost(@exclusions) == total_cost(old @exclusions) + result.size
 
   // If the block can be checked at all, just the bytes that were named are ignored.
   claim if result.size < @layout.sums_per_block {
@@ -119,6 +124,7 @@ pub fn Ledger.spend_sums(edit self) -> List<Position> {
   while @next < @exclusions.size {
     invariant charged == @next and @next <= @ranges.size and covered(@ranges, @next) <= block_end
     invariant are_positions(positions, @ranges, @layout, block_start, covered(@ranges, @next))
+    invariant total_cost(@exclusions) == total_cost(old @exclusions) + positions.size
     invariant are_charged(@exclusions, @ranges, @layout, @block, @next)
 
     spec earlier = positions
