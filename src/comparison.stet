@@ -55,7 +55,14 @@ pub spec fn changes_in_block(
   unnamed_changes(original, image, ignored, start, min(start + layout.block_size, image.size))
 }
 
-// The spec's promises about one block, whichever two images have these signatures.
+// The spec's promises about a block that has some changes outside its ignored bytes.
+pub spec fn is_right(verdict: Verdict, changes: Int, left: Int) -> Bool {
+  (verdict == :unchecked) == (left == 0)
+    and (if changes == 0 { verdict != :differs })
+    and (if 1 <= changes <= left { verdict == :differs })
+}
+
+// Whether a block's result is right, whichever two images have these signatures.
 pub spec fn keeps_promises(
   signed: Signature,
   seen: Signature,
@@ -64,17 +71,29 @@ pub spec fn keeps_promises(
   verdict: Verdict,
   left: Int,
 ) -> Bool {
-  left == ledger.sums_left(ignored, signed.layout, block)
-    and (verdict == :unchecked) == (left == 0)
-    and every original: List<u8> {
-      every image: List<u8> {
-        if signed.is_of(original) and seen.is_of(image) {
-          changes = changes_in_block(original, image, ignored, signed.layout, block)
-          (if changes == 0 { verdict != :differs })
-            and (if 1 <= changes <= left { verdict == :differs })
-        }
+  opaque
+
+  left == ledger.sums_left(ignored, signed.layout, block) and every original: List<u8> {
+    every image: List<u8> {
+      if signed.is_of(original) and seen.is_of(image) {
+        is_right(verdict, changes_in_block(original, image, ignored, signed.layout, block), left)
       }
     }
+  }
+}
+
+// Whether each block is in one run, which has the right result for it.
+pub spec fn are_results_of(
+  runs: [Run],
+  signed: Signature,
+  seen: Signature,
+  ignored: [Range],
+) -> Bool {
+  are_runs_of(runs, signed.layout.block_count(signed.image_size)) and every run in runs {
+    every block in run.first_block..run.end() {
+      keeps_promises(signed, seen, ignored, block, run.verdict, run.sums_left)
+    }
+  }
 }
 
 pub fn compare(signed: Signature, seen: Signature, ignored: [Range]) -> Comparison {
@@ -82,13 +101,7 @@ pub fn compare(signed: Signature, seen: Signature, ignored: [Range]) -> Comparis
   require ignored.all(range => range.end <= signed.image_size)
 
   claim result.layout == signed.layout and result.image_size == signed.image_size
-  claim are_runs_of(result.runs, signed.layout.block_count(signed.image_size))
-  claim every run in result.runs {
-    every block in run.first_block..run.end() {
-      keeps_promises(signed, seen, ignored, block, run.verdict, run.sums_left)
-    }
-  }
-
+  claim are_results_of(result.runs, signed, seen, ignored)
   claim are_accounts_of(
     result.exclusions,
     ignored.sorted_by(range => range.start),
@@ -150,4 +163,82 @@ pub fn Comparison.verdict(self) -> Verdict {
 
   if @runs.any(run => run.verdict == :differs) { return :differs }
   if @runs.any(run => run.verdict == :unchecked) { :unchecked } else { :agrees }
+}
+
+// The sums left in the weakest block, which is what can be promised for the whole image.
+pub fn Comparison.fewest_sums_left(self) -> Size? {
+  claim (result is none) == @runs.is_empty()
+  claim if result is some(fewest) {
+    (every run in @runs { fewest <= run.sums_left })
+      and any run in @runs { run.sums_left == fewest }
+  }
+
+  @runs.min_by(run => run.sums_left)?.sums_left
+}
+
+// The spec's promises about the verdict on a whole image. `compare` claims what this needs of
+// `found`.
+pub proof fn image_verdict_is_right(
+  original: List<u8>,
+  image: List<u8>,
+  signed: Signature,
+  seen: Signature,
+  ignored: [Range],
+  found: Comparison,
+) {
+  require signed.is_of(original), seen.is_of(image), image.size == original.size
+  require are_results_of(found.runs, signed, seen, ignored)
+
+  spec layout = signed.layout
+  spec blocks = layout.block_count(image.size)
+
+  // An image that changed only in ignored bytes is never said to differ.
+  claim if every at in 0..image.size { image[at] == original[at] or is_named(ignored, at) } {
+    found.verdict() != :differs
+  }
+
+  // It differs if any block has other changes, and no more of them than it has sums left.
+  claim every block in 0..blocks {
+    if 1
+        <= changes_in_block(original, image, ignored, layout, block)
+        <= ledger.sums_left(ignored, layout, block) {
+      found.verdict() == :differs
+    }
+  }
+
+  // Unless it differs, it agrees exactly when every block has a sum left.
+  claim if found.verdict() != :differs {
+    (found.verdict() == :agrees)
+      == every block in 0..blocks { ledger.sums_left(ignored, layout, block) > 0 }
+  }
+
+  // If it agrees, it promises no more than was checked.
+  claim if found.verdict() == :agrees and found.fewest_sums_left() is some(promised) {
+    every block in 0..blocks {
+      not (1 <= changes_in_block(original, image, ignored, layout, block) <= promised)
+    }
+  }
+
+  runs_cover_the_blocks(found.runs, blocks)
+  prove every run in found.runs {
+    every block in run.first_block..run.end() {
+      run.sums_left == ledger.sums_left(ignored, layout, block)
+        and is_right(
+          run.verdict,
+          changes_in_block(original, image, ignored, layout, block),
+          run.sums_left,
+        )
+    }
+  } by {
+    promises_apply(original, image, signed, seen, ignored, block, run.verdict, run.sums_left)
+  }
+
+  if every at in 0..image.size { image[at] == original[at] or is_named(ignored, at) } {
+    prove every block in 0..blocks {
+      changes_in_block(original, image, ignored, layout, block) == 0
+    } by {
+      start = block * layout.block_size
+      no_changes(original, image, ignored, start, min(start + layout.block_size, image.size))
+    }
+  }
 }

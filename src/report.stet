@@ -61,8 +61,8 @@ fn verdict_line(result: Comparison) -> Text {
   unchecked = result.blocks_that(:unchecked)
   match result.verdict() {
     :agrees => {
-      weakest = result.runs.min_by(run => run.sums_left) else return "AGREES: the image is empty"
-      "AGREES: any change to up to {counted(weakest.sums_left, "byte")} of a block would have been caught"
+      promised = result.fewest_sums_left() else return "AGREES: the image is empty"
+      "AGREES: any change to up to {counted(promised, "byte")} of a block would have been caught"
         + if result.exclusions.is_empty() { "" } else { ", apart from ignored ones" }
     }
     :differs => "DIFFERS: changes found in {result.blocks_that(:differs)} of {total}"

@@ -77,3 +77,48 @@ proof fn block_keeps_promises(
     )
   }
 }
+
+proof fn promises_apply(
+  original: List<u8>,
+  image: List<u8>,
+  signed: Signature,
+  seen: Signature,
+  ignored: [Range],
+  block: Int,
+  verdict: Verdict,
+  left: Int,
+) {
+  require signed.is_of(original),
+    seen.is_of(image),
+    keeps_promises(signed, seen, ignored, block, verdict, left)
+
+  claim left == ledger.sums_left(ignored, signed.layout, block)
+  claim is_right(verdict, changes_in_block(original, image, ignored, signed.layout, block), left)
+
+  unfold keeps_promises(signed, seen, ignored, block, verdict, left)
+}
+
+proof fn runs_cover_the_blocks(runs: [Run], count: Int) {
+  require are_runs_of(runs, count)
+
+  claim every run in runs { run.end() <= count }
+  claim every block in 0..count {
+    any run in runs { run.first_block <= block < run.end() }
+  }
+
+  decreases runs.size
+
+  if runs.last() is some(last) {
+    runs_cover_the_blocks(runs[..runs.size - 1], last.first_block)
+  }
+}
+
+proof fn no_changes(original: [u8], image: [u8], ignored: [Range], from: Int, end: Int) {
+  require image.size == original.size, 0 <= from, end <= image.size
+  require every at in 0..image.size { image[at] == original[at] or is_named(ignored, at) }
+
+  claim unnamed_changes(original, image, ignored, from, end) == 0
+  decreases end - from
+
+  if end > from { no_changes(original, image, ignored, from, end - 1) }
+}
