@@ -4,11 +4,17 @@ import ./comparison { Comparison, Run }
 import ./ledger { Exclusion }
 import ./ranges { Range }
 
-pub fn describe(result: Comparison) -> Text {
+pub fn describe(found: Comparison) -> Text {
+  // Each exclusion and each run has one line, and there's no other but the verdict.
+  claim result.bytes
+    == found.exclusions.flat_map(exclusion => "{exclusion_line(found, exclusion)}\n".bytes)
+      + found.runs.flat_map(run => "{run_line(found, run)}\n".bytes)
+      + "{verdict_line(found)}\n".bytes
+
   var text = ""
-  for exclusion in result.exclusions { text.add("{exclusion_line(result, exclusion)}\n") }
-  for run in result.runs { text.add("{run_line(result, run)}\n") }
-  text.add("{verdict_line(result)}\n")
+  for exclusion in found.exclusions { text.add("{exclusion_line(found, exclusion)}\n") }
+  for run in found.runs { text.add("{run_line(found, run)}\n") }
+  text.add("{verdict_line(found)}\n")
   text
 }
 
@@ -21,9 +27,17 @@ pub fn describe_wrong_size(signed_size: Size, seen_size: Size) -> Text {
   }
 }
 
-fn exclusion_line(result: Comparison, exclusion: Exclusion) -> Text {
+fn exclusion_line(found: Comparison, exclusion: Exclusion) -> Text {
+  spec named = exclusion.range
+  spec size = counted(named.size(), "byte")
+  spec where_it_is =
+    blocks(named.start / found.layout.block_size, (named.end - 1) / found.layout.block_size)
+  claim result.starts_with(
+    "ignored {named} ({size} in {where_it_is}): used {exclusion.sums_used} sum"
+  )
+
   Exclusion { range, repeated_bytes, sums_used } = exclusion
-  block_size = result.layout.block_size
+  block_size = found.layout.block_size
   place = blocks(range.start / block_size, (range.end - 1) / block_size)
   var line = "ignored {range} ({counted(range.size(), "byte")} in {place}): "
   line.add("used {counted(sums_used, "sum")}")
@@ -37,12 +51,26 @@ fn exclusion_line(result: Comparison, exclusion: Exclusion) -> Text {
   line
 }
 
-fn run_line(result: Comparison, run: Run) -> Text {
-  layout = result.layout
+fn run_line(found: Comparison, run: Run) -> Text {
+  spec last = run.end() - 1
+  spec all_sums = counted(found.layout.sums_per_block, "sum")
+  spec ending = if run.block_count == 1 { "" } else { " in each" }
+  spec word = match run.verdict {
+    :agrees => if run.block_count == 1 { "agrees" } else { "agree" }
+    :differs => if run.block_count == 1 { "differs" } else { "differ" }
+    :unchecked => "unchecked"
+  }
+
+  claim result.starts_with(
+    if run.block_count == 1 { "block {last} (" } else { "blocks {run.first_block}-{last} (" }
+  )
+  claim result.ends_with("): {word}, {run.sums_left} of {all_sums} left{ending}")
+
+  layout = found.layout
   end_block = run.first_block + run.block_count
   bytes = Range {
     start: run.first_block * layout.block_size,
-    end: min(end_block * layout.block_size, result.image_size),
+    end: min(end_block * layout.block_size, found.image_size),
   }
 
   verdict = match run.verdict {
@@ -56,16 +84,26 @@ fn run_line(result: Comparison, run: Run) -> Text {
   "{blocks(run.first_block, end_block - 1)} ({bytes}): {verdict}, {sums_left}{in_each}"
 }
 
-fn verdict_line(result: Comparison) -> Text {
-  total = counted(result.layout.block_count(result.image_size), "block")
-  unchecked = result.blocks_that(:unchecked)
-  match result.verdict() {
+fn verdict_line(found: Comparison) -> Text {
+  claim result.starts_with(match found.verdict() {
+    :agrees => "AGREES: "
+    :differs => "DIFFERS: "
+    :unchecked => "UNCHECKED: "
+  })
+
+  claim if found.verdict() == :agrees and found.fewest_sums_left() is some(promised) {
+    result.starts_with("AGREES: any change to up to {promised} byte")
+  }
+
+  total = counted(found.layout.block_count(found.image_size), "block")
+  unchecked = found.blocks_that(:unchecked)
+  match found.verdict() {
     :agrees => {
-      promised = result.fewest_sums_left() else return "AGREES: the image is empty"
+      promised = found.fewest_sums_left() else return "AGREES: the image is empty"
       "AGREES: any change to up to {counted(promised, "byte")} of a block would have been caught"
-        + if result.exclusions.is_empty() { "" } else { ", apart from ignored ones" }
+        + if found.exclusions.is_empty() { "" } else { ", apart from ignored ones" }
     }
-    :differs => "DIFFERS: changes found in {result.blocks_that(:differs)} of {total}"
+    :differs => "DIFFERS: changes found in {found.blocks_that(:differs)} of {total}"
       + if unchecked == 0 { "" } else { ", and no sums left in {unchecked}" }
     :unchecked =>
       "UNCHECKED: no sums left in {unchecked} of {total}, and no changes found elsewhere"
@@ -77,5 +115,7 @@ fn blocks(first: Int, last: Int) -> Text {
 }
 
 fn counted(n: Int, noun: Str) -> Text {
+  claim result == "{n} {noun}" or result == "{n} {noun}s"
+
   if n == 1 { "1 {noun}" } else { "{n} {noun}s" }
 }
