@@ -25,13 +25,38 @@ pub table Invalid | message: Str {
 
 pub data Header { layout: Layout, image_size: Size, file_size: Size }
 
+// Whether a file has this signature, in the format above.
+pub spec fn spells(file: [u8], signed: Signature) -> Bool {
+  file.size == header_size + 4 * signed.sums.size + 4
+    and has_header(file, signed.layout, signed.image_size)
+    and (every i, sum in signed.sums { file.le32(header_size + 4 * i) == sum })
+    and file.le32(file.size - 4) == crc.crc32_of(0, file[..file.size - 4])
+}
+
+pub spec fn has_header(file: [u8], layout: Layout, image_size: Int) -> Bool {
+  file.starts_with(magic)
+    and file.le16(8) == version
+    and (file.le16(10) is some(count) and count == layout.sums_per_block)
+    and (file.le32(12) is some(block_size) and block_size == layout.block_size)
+    and (file.le64(16) is some(size) and size == image_size)
+}
+
 pub fn encode(signed: Signature) -> List<u8> {
+  claim spells(result, signed)
+
   var file = copy magic.bytes
   file.put_le16(version)
   file.put_le16(u16(signed.layout.sums_per_block))
   file.put_le32(u32(signed.layout.block_size))
   file.put_le64(u64(signed.image_size))
-  for sum in signed.sums { file.put_le32(sum) }
+  for done, sum in signed.sums {
+    invariant file.size == header_size + 4 * done
+      and has_header(file, signed.layout, signed.image_size)
+    invariant every i in 0..done { file.le32(header_size + 4 * i) == signed.sums[i] }
+
+    file.put_le32(sum)
+  }
+
   file.put_le32(crc.crc32(0, file))
   file
 }
@@ -57,6 +82,10 @@ pub fn decode_header(file: [u8]) -> Header fails Invalid {
 
 pub fn decode(file: [u8]) -> Signature fails Invalid {
   claim never panics
+  claim if succeeds { spells(file, result) }
+  claim every signed: Signature {
+    if spells(file, signed) { succeeds and result == signed }
+  }
 
   header = decode_header(file)
   if file.size != header.file_size { fail :wrong_size }
@@ -66,8 +95,34 @@ pub fn decode(file: [u8]) -> Signature fails Invalid {
 
   var sums = List<Element>()
   for i in 0..(end - header_size) / 4 {
+    invariant sums.size == i and every k, sum in sums { file.le32(header_size + 4 * k) == sum }
+
     sums.push(Element.of(file.load_le32(header_size + 4 * i)) else fail :out_of_range)
   }
 
   Signature { layout: header.layout, image_size: header.image_size, sums }
+}
+
+pub proof fn decoding_undoes_encoding(signed: Signature) { claim decode(encode(signed)) == signed }
+
+pub proof fn a_changed_byte_is_refused(file: [u8], signed: Signature, damaged: [u8], at: Size) {
+  require spells(file, signed), damaged.size == file.size, at < file.size, damaged[at] != file[at]
+  require every i in 0..file.size { i == at or damaged[i] == file[i] }
+
+  claim decode(damaged) fails _
+
+  end = file.size - 4
+  if at < end {
+    prove damaged[..end] == file[..end].with_item_at(at, damaged[at])
+    crc.crc32_shows_change(0, file[..end], at, damaged[at])
+  } else {
+    prove damaged[..end] == file[..end]
+  }
+}
+
+pub proof fn a_cut_or_extended_file_is_refused(file: [u8], signed: Signature, damaged: [u8]) {
+  require spells(file, signed), damaged.size != file.size
+  require damaged.is_prefix_of(file) or file.is_prefix_of(damaged)
+
+  claim decode(damaged) fails _
 }

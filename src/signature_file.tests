@@ -54,3 +54,11 @@ test "impossible numbers are refused, even with the right checksum" {
   expect decode(forged(16, u64(1 << 40).le_bytes())) fails :wrong_size
   expect decode(forged(header_size, u32(field.prime).le_bytes())) fails :out_of_range
 }
+
+// The proof stops at one byte.
+test "a signature with four neighboring bytes overwritten is refused" (damage: u32, place: u8) {
+  var file = sample()
+  at = place % (file.size - 3)
+  file.store_le32(at, file.load_le32(at) ^ max(damage, 1))
+  expect decode(file) fails _
+}
