@@ -126,10 +126,26 @@ fn check(image: Path?, signature_path: Path, ignored: [Range]) -> Verdict {
   result.verdict()
 }
 
+spec fn items_of(lists: [Text]) -> List<List<u8>> { lists.flat_map(list => list.parts(',')) }
+
+// Whether there's one range for each item, which is the one that it names.
+spec fn are_ranges_of(items: [List<u8>], ignored: [Range]) -> Bool {
+  ignored.size == items.size and every i, range in ignored { ranges.spells(items[i].trim(), range) }
+}
+
 fn chosen_ranges(options: CheckOptions) -> List<Range> {
+  claim if succeeds { are_ranges_of(items_of(options.ignore), result) }
+
   var ignored = List<Range>()
-  for list in options.ignore {
+  for i, list in options.ignore {
+    invariant are_ranges_of(items_of(options.ignore[..i]), ignored)
+
+    spec var done = items_of(options.ignore[..i])
     for text in list.split(',') {
+      invariant are_ranges_of(done, ignored)
+        and done + _rest.remaining() == items_of(options.ignore[..i + 1])
+
+      spec done += [text.bytes]
       ignored.push(ranges.parse(text.trim()) catch e {
         fail Trouble { message: "--ignore \"{text}\": {e.message}" }
       })

@@ -18,8 +18,29 @@ pub table Invalid | message: Str {
   too_far         | "it's beyond the end of any image"
 }
 
+// The number that's written, in hex after 0x, or in decimal with no leading 0.
+pub spec fn number_in(text: [u8]) -> Int? {
+  if text.starts_with("0x") or text.starts_with("0X") { return text[2..].parse_digits(16) }
+  if text.size > 1 and text[0] == '0' { none } else { text.parse_digits(10) }
+}
+
+// Whether the text is FIRST-LAST, FIRST+LENGTH or POSITION, for just this range's bytes.
+pub spec fn spells(text: [u8], range: Range) -> Bool {
+  if text.cut('-') is (first, some(last)) {
+    number_in(first) == range.start and number_in(last) == range.end - 1
+  } else if text.cut('+') is (first, some(length)) {
+    number_in(first) == range.start and number_in(length) == range.end - range.start
+  } else {
+    number_in(text) == range.start and range.end == range.start + 1
+  }
+}
+
 pub fn parse(text: Str) -> Range fails Invalid {
   claim never panics
+  claim if succeeds { spells(text, result) }
+  claim every range: Range {
+    if spells(text, range) { succeeds and result == range }
+  }
 
   if text.cut('-') is (first, some(last)) {
     return between(parse_number(first), parse_number(last) + 1)
@@ -36,6 +57,9 @@ fn between(start: Size, end: Int) -> Range fails Invalid {
 }
 
 fn parse_number(text: Str) -> Size fails Invalid {
+  claim if succeeds { number_in(text) == Int(result) }
+  claim if number_in(text) is some(n) and n <= 1 << 56 { succeeds }
+
   hex = text.strip_prefix("0x") else text.strip_prefix("0X")
   radix = if hex is none { 10 } else { 16 }
   digits = hex else text
