@@ -51,6 +51,22 @@ fn sign(image: Path?, out: Path, layout: Layout) {
     refuse_to_destroy(out: path) returned _ and sum_image returned _
   }
 
+  claim before io.save(path, _) {
+    io.stat(path) returned none or is_the_image(image, path, _) returned false
+  }
+
+  // The only file that's written is --out, which gets a whole signature in one atomic save.
+  claim never uses files except [files.read, io.save]
+  claim before io.save(path, file, durable) {
+    path == out and durable and any sum_image(_, _, stop_after) returned signed {
+      stop_after == system.no_limit
+        and signed.layout == layout
+        and signature_file.spells(file, signed)
+    }
+  }
+
+  claim if succeeds { io.save returned _ }
+
   refuse_to_destroy(image, out)
   reader = io.reader_or_stdin(image)
   is_pipe = reader.size() is none
@@ -108,6 +124,26 @@ fn refuse_to_destroy_source(signed: Signature, out: Path) {
 }
 
 fn check(image: Path?, signature_path: Path, ignored: [Range]) -> Verdict {
+  claim never uses files except [files.read]
+
+  // What's compared is the named signature and the whole image, with the ranges that were given.
+  claim before comparison.compare(signed, seen, named) {
+    named == ignored
+      and load_signature(signature_path) returned signed
+      and seen.image_size == signed.image_size
+      and any sum_image(_, _, stop_after) returned summed {
+        summed == seen and stop_after >= seen.image_size
+      }
+  }
+
+  // Only a comparison can pass an image, and it's the one that's printed.
+  claim if succeeds and not comparison.compare called { result == :differs }
+  claim if succeeds {
+    every comparison.compare(_, _, _) returned found {
+      result == found.verdict() and io.printed() == report.describe(found).bytes
+    }
+  }
+
   signed = load_signature(signature_path)
   if ignored.first_where(range => range.end > signed.image_size) is some(range) {
     fail Trouble {
@@ -121,9 +157,9 @@ fn check(image: Path?, signature_path: Path, ignored: [Range]) -> Verdict {
     return :differs
   }
 
-  result = comparison.compare(signed, seen, ignored)
-  io.write_stdout(report.describe(result))
-  result.verdict()
+  found = comparison.compare(signed, seen, ignored)
+  io.write_stdout(report.describe(found))
+  found.verdict()
 }
 
 spec fn items_of(lists: [Text]) -> List<List<u8>> { lists.flat_map(list => list.parts(',')) }
@@ -157,6 +193,11 @@ fn chosen_ranges(options: CheckOptions) -> List<Range> {
 
 // The header comes first, so that an image that's named here by mistake isn't read into memory.
 fn load_signature(path: Path) -> Signature {
+  claim never uses files except [files.read]
+  claim every contents: List<u8> {
+    if succeeds and io.holds(path.display(), contents) { signature_file.spells(contents, result) }
+  }
+
   var reader = io.reader(path)
   {
     _ = reader.fill(signature_file.header_size)
@@ -169,13 +210,31 @@ fn load_signature(path: Path) -> Signature {
 }
 
 // It stops early once it has read more than `stop_after` bytes, since a device may never end.
-type Chunks { reader: io.Reader, stop_after: Size, offset: Size = 0 }
+// `bytes` is all that it has read.
+type Chunks {
+  reader: io.Reader,
+  stop_after: Size,
+  offset: Size = 0,
+  bytes: ProofOnly<List<u8>> = proof_only([]),
+  has_ended: ProofOnly<Bool> = proof_only(false),
+}
+  claim @offset == @bytes.size
 
 fn Chunks.next(edit self) -> (Size, List<u8>)? {
+  // No chunk is dropped or changed.
+  claim io.Reader.next.calls.size <= 1
+  claim every io.Reader.next(_) returned chunk {
+    @has_ended == (chunk is none)
+      and if chunk is some(bytes) { @bytes == old @bytes + bytes } else { @bytes == old @bytes }
+  }
+
   if @offset > @stop_after { return none }
-  bytes = try @reader.next()
+  chunk = @reader.next()
+  @has_ended = proof_only(chunk is none)
+  bytes = try chunk
   start = @offset
   @offset += bytes.size
+  @bytes = proof_only(@bytes + bytes)
   (start, bytes)
 }
 
@@ -184,8 +243,10 @@ fn sum_image(
   layout: Layout,
   stop_after: Size = system.no_limit,
 ) -> Signature {
+  claim if succeeds { result.layout == layout }
+
   summer = Summer(layout)
-  (builder, _) = cores.fold_stream(
+  (builder, chunks) = cores.fold_stream(
     Chunks { reader: image, stop_after },
     Chunks.next,
     :in_order,
@@ -194,10 +255,31 @@ fn sum_image(
     (edit so_far, take piece) => so_far.add(piece),
   )
 
-  builder.finish()
+  // The builder has had each chunk once, and in order.
+  prove builder.image == chunks.bytes
+  summed = builder.finish()
+
+  // It's the signature of all the chunks, and only an image that's too long is left unfinished.
+  holds(proof_only(summed.is_of(chunks.bytes)))
+  holds(proof_only(chunks.has_ended or summed.image_size > stop_after))
+  summed
+}
+
+// States a claim partway through a function.
+fn holds(fact: ProofOnly<Bool>) {
+  proved require fact
 }
 
 fn run(command: Command) -> u8 {
+  // A check exits with 0 only if the image agrees, and with 1 only if it differs.
+  claim if succeeds and command is :check(_, _, options) {
+    any check(_, _, ignored) returned verdict {
+      are_ranges_of(items_of(options.ignore), ignored)
+        and (result == 0) == (verdict == :agrees)
+        and (result == 1) == (verdict == :differs)
+    }
+  }
+
   match command {
     :sign(image, options) => {
       sign(image.path(), options.out.path(), chosen_layout(options))

@@ -120,6 +120,20 @@ test "an image of another size differs, whatever is ignored" with scenarios {
   })
 }
 
+// A reader's chunks grow from 4K to 64K, so one of them ends just where the signed image did.
+test "an extra byte is noticed at the edge of a chunk" with scenarios {
+  with_tool(() => {
+    size = each(0, 4096, 12_288, 65_536)
+    write_file("sig", encoded(List.filled(size, u8(0)), 65_536, 1))
+    longer = List.filled(size + 1, u8(0))
+    write_file("longer", longer)
+    expect run_command(each("check longer sig", "check - sig"), input: longer) == CommandResult {
+      exit_code: 1,
+      stdout: "DIFFERS: the image is longer than the signed one, which had {size} bytes\n",
+    }
+  })
+}
+
 test "check refuses bad ranges, and anything but an intact signature" with scenarios {
   with_tool(() => {
     expect check_image(firmware, "-i 34-35")
