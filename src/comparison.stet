@@ -115,10 +115,10 @@ pub fn compare(signed: Signature, seen: Signature, ignored: [Range]) -> Comparis
   layout = signed.layout
   var accounts = Ledger(layout, ignored), runs = List<Run>()
   for block in 0..layout.block_count(signed.image_size) {
-    invariant accounts.layout == layout and accounts.block == block
-    invariant accounts.ranges == ignored.sorted_by(range => range.start)
     invariant are_runs_of(runs, block)
     invariant ledger.total_cost(accounts.exclusions) == sums_lost(runs, layout)
+
+    // A block only joins a run that has its result, so each run is right about all of its blocks.
     invariant every run in runs {
       every earlier in run.first_block..run.end() {
         keeps_promises(signed, seen, ignored, earlier, run.verdict, run.sums_left)

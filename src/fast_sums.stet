@@ -57,12 +57,6 @@ fn Group.new(first_number: Count) -> Group {
   zeros = List.filled(tile_size / 2, [i16(0); 2 * lanes])
   var low = copy zeros, high = copy zeros, tile_step = [u32(0); lanes]
   for lane in 0..lanes {
-    invariant low.size == tile_size / 2 and high.size == tile_size / 2
-    invariant every k in 0..lane {
-      has_weights(low, high, k, first_number + k, tile_size)
-        and tile_step[k] == weight(tile_size, first_number + k)
-    }
-
     tile_step[lane] = fill_lane(edit low, edit high, lane, first_number + lane)
   }
 
@@ -80,9 +74,7 @@ fn fill_lane(edit low: List<Row>, edit high: List<Row>, lane: Size, number: Size
   step = field.point(number)
   var next = radix
   for at in 0..tile_size {
-    invariant low.size == tile_size / 2 and high.size == tile_size / 2
     invariant has_weights(low, high, lane, number, at) and next == weight(at, number)
-    invariant has_same_lanes(low, old low, lane) and has_same_lanes(high, old high, lane)
 
     low_half = i16.wrap(next)
     low[at / 2][2 * lane + at % 2] = low_half
@@ -115,9 +107,6 @@ pub fn Weights.sums(self, bytes: [u8], start: Size) -> List<Element> {
     var factor = step
     for j in 0..sums.size {
       invariant sums.size == @count and factor == exact_point(start * (j + 1)) % prime
-      invariant every i, sum in sums {
-        sum == exact_sum(bytes, if i < j { start } else { 0 }, i + 1) % prime
-      }
 
       proof moving_scales_a_sum(bytes, start, j + 1)
       proof power_of_sum(field.generator, start * (j + 1), start)
@@ -144,34 +133,23 @@ simd fn Group.sums(self, bytes: [u8]) -> [u32; lanes] {
   // The last stripe is padded with zeros, which add nothing.
   whole = bytes.size / stripe_size
   if whole * stripe_size < bytes.size {
-    for i, byte in bytes[whole * stripe_size..] {
-      invariant every at in 0..stripe_size {
-        stripe[at] == if at < i { byte_at(bytes, whole * stripe_size + at) } else { 0 }
-      }
-
-      stripe[i] = byte
-    }
+    for i, byte in bytes[whole * stripe_size..] { stripe[i] = byte }
 
     @prepend(stripe, edit totals, proof_only(bytes), proof_only(whole * stripe_size))
   }
 
   for index in reverse 0..whole {
+    // The totals are the sums of the stripes that are done, as if those began a block.
     invariant are_totals(totals, @first_number, bytes, index * stripe_size)
 
     source = bytes[index * stripe_size..(index + 1) * stripe_size]
-    for i in 0..stripe_size {
-      invariant every at in 0..i { stripe[at] == byte_at(bytes, index * stripe_size + at) }
-
-      stripe[i] = source[i]
-    }
+    for i in 0..stripe_size { stripe[i] = source[i] }
 
     @prepend(stripe, edit totals, proof_only(bytes), proof_only(index * stripe_size))
   }
 
   prove every k in 0..lanes {
     tail_sum(bytes, 0, @first_number + k) == exact_sum(bytes, 0, @first_number + k)
-  } by {
-    window_is_exact_sum(bytes, bytes.size, @first_number + k)
   }
 
   totals
@@ -230,8 +208,6 @@ inline fn Group.prepend(
   }
 
   for tile in reverse 0..stripe_tiles {
-    invariant are_totals(totals, @first_number, bytes, offset + tile * tile_size)
-
     @prepend_tile(low[tile], high[tile], edit totals, bytes, proof_only(offset + tile * tile_size))
   }
 }

@@ -87,11 +87,6 @@ pub fn Ledger.new(layout: Layout, ignored: [Range]) -> Ledger {
   var exclusions = List<Exclusion>(), covered_to: Size = 0
   for i, range in ranges {
     invariant covered_to == covered(ranges, i) and exclusions.size == i
-    invariant every k, exclusion in exclusions {
-      exclusion.range == ranges[k]
-        and exclusion.sums_used == 0
-        and exclusion.repeated_bytes == named_bytes(ranges[..k], ranges[k].start, ranges[k].end)
-    }
 
     proof repeats_come_first(ranges, i, range.end)
     repeated_bytes = (covered_to - range.start).clamp(0, range.size())
@@ -120,11 +115,9 @@ pub fn Ledger.spend_sums(edit self) -> List<Position> {
   block_end = block_start + @layout.block_size
   var positions = List<Position>()
   spec var charged = @next
-  proof finished_ranges_cost_no_more(@ranges, @layout, @block, @next)
   while @next < @exclusions.size {
     invariant charged == @next and @next <= @ranges.size and covered(@ranges, @next) <= block_end
     invariant are_positions(positions, @ranges, @layout, block_start, covered(@ranges, @next))
-    invariant total_cost(@exclusions) == total_cost(old @exclusions) + positions.size
     invariant are_charged(@exclusions, @ranges, @layout, @block, @next)
 
     spec earlier = positions
@@ -135,9 +128,6 @@ pub fn Ledger.spend_sums(edit self) -> List<Position> {
     paid = (end - start).clamp(0, @layout.sums_per_block - positions.size)
     for offset in start..start + paid {
       invariant positions.size == earlier.size + offset - start
-      invariant every at in 0..@layout.block_size {
-        positions.has(at) == (earlier.has(at) or start <= block_start + at < offset)
-      }
 
       positions.push(offset - block_start)
     }

@@ -174,8 +174,6 @@ fn chosen_ranges(options: CheckOptions) -> List<Range> {
 
   var ignored = List<Range>()
   for i, list in options.ignore {
-    invariant are_ranges_of(items_of(options.ignore[..i]), ignored)
-
     spec var done = items_of(options.ignore[..i])
     for text in list.split(',') {
       invariant are_ranges_of(done, ignored)

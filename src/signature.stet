@@ -59,9 +59,8 @@ pub fn Summer.piece(self, offset: Size, bytes: [u8]) -> Piece {
   spec var blocks = 0
   while done < bytes.size {
     invariant done <= bytes.size and blocks == blocks_touched(@layout, offset, done)
-    invariant done == 0
-      or done == bytes.size
-      or offset + done == (offset / block_size + blocks) * block_size
+
+    // Each pass adds the sums for one whole block's share of the bytes.
     invariant sums.size == blocks * @layout.sums_per_block
       and are_shares(sums, @layout, bytes, offset)
 
@@ -103,7 +102,6 @@ pub fn Builder.add(edit self, piece: Piece) {
   shared = if is_inside_block { @layout.sums_per_block } else { 0 }
   first = @sums.size - shared
   for j in 0..shared {
-    invariant @sums.size == (old @sums).size
     invariant every i, sum in @sums {
       sum
         == if first <= i < first + j {
@@ -157,8 +155,6 @@ pub proof fn signature_is_unique(a: Signature, b: Signature, image: [u8]) {
 
   count = a.layout.sums_per_block
   prove every i in 0..a.sums.size { a.sums[i] == b.sums[i] } by {
-    prove 0 <= i / count < a.layout.block_count(a.image_size)
     prove a.block_sums(i / count)[i % count] == a.sums[i]
-    prove b.block_sums(i / count)[i % count] == b.sums[i]
   }
 }

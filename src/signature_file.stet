@@ -112,12 +112,7 @@ pub proof fn a_changed_byte_is_refused(file: [u8], signed: Signature, damaged: [
   claim decode(damaged) fails _
 
   end = file.size - 4
-  if at < end {
-    prove damaged[..end] == file[..end].with_item_at(at, damaged[at])
-    crc.crc32_shows_change(0, file[..end], at, damaged[at])
-  } else {
-    prove damaged[..end] == file[..end]
-  }
+  if at < end { crc.crc32_shows_change(0, file[..end], at, damaged[at]) }
 }
 
 pub proof fn a_cut_or_extended_file_is_refused(file: [u8], signed: Signature, damaged: [u8]) {

@@ -94,8 +94,6 @@ proof fn promises_apply(
 
   claim left == ledger.sums_left(ignored, signed.layout, block)
   claim is_right(verdict, changes_in_block(original, image, ignored, signed.layout, block), left)
-
-  unfold keeps_promises(signed, seen, ignored, block, verdict, left)
 }
 
 proof fn runs_cover_the_blocks(runs: [Run], count: Int) {

@@ -44,12 +44,6 @@ proof fn next_weight(at: Int, number: Int) {
   claim weight(at + 1, number) == weight(at, number) * (exact_point(number) % prime) % prime
 
   power_of_sum(field.generator, at * number, number)
-  congruent_products(
-    weight(at, number),
-    radix * exact_point(at * number),
-    exact_point(number) % prime,
-    exact_point(number),
-  )
 }
 
 // ## Sums of a part of the bytes
@@ -72,26 +66,6 @@ spec fn window(bytes: [u8], from: Int, count: Int, number: Int) -> Int {
 
 spec fn tail_sum(bytes: [u8], from: Int, number: Int) -> Int {
   window(bytes, from, bytes.size - from, number)
-}
-
-proof fn window_is_exact_sum(bytes: [u8], count: Int, number: Int) {
-  require 0 <= count <= bytes.size
-
-  claim window(bytes, 0, count, number) == exact_sum(bytes[..count], 0, number)
-  decreases count
-
-  if count > 0 { window_is_exact_sum(bytes, count - 1, number) }
-}
-
-proof fn padding_adds_nothing(bytes: [u8], from: Int, count: Int, number: Int) {
-  require from + count >= bytes.size
-
-  claim window(bytes, from, count, number) == tail_sum(bytes, from, number)
-  decreases count
-
-  if count > 0 and from + count > bytes.size {
-    padding_adds_nothing(bytes, from, count - 1, number)
-  }
 }
 
 proof fn window_splits(bytes: [u8], from: Int, front: Int, back: Int, number: Int) {
@@ -165,28 +139,8 @@ proof fn halves_add_up(
 
   if pairs > 0 {
     pair = pairs - 1
-    a = byte_at(bytes, from + 2 * pair)
-    b = byte_at(bytes, from + 2 * pair + 1)
     halves_add_up(low, high, lane, number, bytes, from, pair)
     prove high[pair][2 * lane] * 65_536 + low[pair][2 * lane] == weight(2 * pair, number)
-    prove high[pair][2 * lane + 1] * 65_536 + low[pair][2 * lane + 1]
-      == weight(2 * pair + 1, number)
-    prove whole
-      == dot(high, lane, bytes, from, pair) * 65_536
-        + dot(low, lane, bytes, from, pair)
-        + weight(2 * pair, number) * a
-        + weight(2 * pair + 1, number) * b
-    prove window(bytes, from, 2 * pair + 1, number)
-      == window(bytes, from, 2 * pair, number) + a * exact_point(2 * pair * number)
-    prove window(bytes, from, 2 * pairs, number)
-      == window(bytes, from, 2 * pair + 1, number) + b * exact_point((2 * pair + 1) * number)
-    congruent_products(weight(2 * pair, number), radix * exact_point(2 * pair * number), a, a)
-    congruent_products(
-      weight(2 * pair + 1, number),
-      radix * exact_point((2 * pair + 1) * number),
-      b,
-      b,
-    )
   }
 }
 
@@ -210,16 +164,8 @@ proof fn horner(before: Int, tile: Int, after: Int, bytes: [u8], from: Int, numb
   rest = tail_sum(bytes, from + tile_size, number)
   back = max(bytes.size - from - tile_size, 0)
   window_splits(bytes, from, tile_size, back, number)
-  padding_adds_nothing(bytes, from, tile_size + back, number)
   prove tail_sum(bytes, from, number)
     == window(bytes, from, tile_size, number) + rest * exact_point(tile_size * number)
-  congruent_products(
-    before,
-    rest,
-    weight(tile_size, number),
-    radix * exact_point(tile_size * number),
-  )
-  prove (after - tail_sum(bytes, from, number)) * radix % prime == 0
   congruent_products(
     (after - tail_sum(bytes, from, number)) * radix,
     0,

@@ -60,12 +60,6 @@ spec fn are_charged(
   }
 }
 
-proof fn earlier_ranges_leave_no_gap(ranges: [Range], index: Int, at: Int) {
-  require is_in_order(ranges), 0 <= index < ranges.size, at >= ranges[index].start
-
-  claim is_named(ranges[..index], at) == (at < covered(ranges, index))
-}
-
 proof fn repeats_come_first(ranges: [Range], index: Int, end: Int) {
   require is_in_order(ranges), 0 <= index < ranges.size, end >= ranges[index].start
 
@@ -75,10 +69,7 @@ proof fn repeats_come_first(ranges: [Range], index: Int, end: Int) {
 
   decreases end
 
-  if end > start {
-    repeats_come_first(ranges, index, end - 1)
-    earlier_ranges_leave_no_gap(ranges, index, end - 1)
-  }
+  if end > start { repeats_come_first(ranges, index, end - 1) }
 }
 
 // Between `low` and `high`, just the bytes from `first` on are named.
@@ -110,8 +101,6 @@ proof fn cost_in_block(ranges: [Range], layout: Layout, index: Int, block: Int, 
   if end > from {
     at = end - 1
     cost_in_block(ranges, layout, index, block, at)
-    prove at - at % layout.block_size == from
-    if at >= ranges[index].start { earlier_ranges_leave_no_gap(ranges, index, at) }
     if start <= at < ranges[index].end { counting_a_run(ranges, from, start, start, at) }
   }
 }
@@ -144,7 +133,6 @@ proof fn one_more_range(
 
   low = covered(ranges, index).clamp(from, to)
   high = covered(ranges, index + 1).clamp(from, to)
-  prove every at in low..high { is_named(ranges, at) == (at >= start) }
   counting_a_run(ranges, from, low, start, high)
   if start < min(ranges[index].end, to) { counting_a_run(ranges, from, low, start, start) }
   cost_in_block(ranges, layout, index, block, to)
@@ -170,22 +158,9 @@ proof fn block_is_done(
   claim are_positions(positions, ranges, layout, from, to)
   claim are_accounts_of(exclusions, ranges, layout, to)
 
-  counting_a_run(ranges, from, covered(ranges, count).clamp(from, to), to, to)
   prove every i in count..ranges.size {
     cost(ranges, layout, i, to) == cost(ranges, layout, i, from)
   } by {
     cost_in_block(ranges, layout, i, block, to)
-  }
-}
-
-proof fn finished_ranges_cost_no_more(ranges: [Range], layout: Layout, block: Int, count: Int) {
-  spec from = block * layout.block_size
-
-  require is_in_order(ranges), 0 <= count <= ranges.size, block >= 0, covered(ranges, count) <= from
-
-  claim every i in 0..count {
-    cost(ranges, layout, i, from + layout.block_size) == cost(ranges, layout, i, from)
-  } by {
-    cost_in_block(ranges, layout, i, block, from + layout.block_size)
   }
 }

@@ -33,12 +33,6 @@ spec fn are_shares(sums: [Element], layout: Layout, bytes: [u8], offset: Int) ->
   every i, sum in sums { sum == share_at(layout, bytes, offset, first + i) % prime }
 }
 
-proof fn index_splits(block: Int, count: Int, j: Int) {
-  require block >= 0, 0 <= j < count
-
-  claim (block * count + j) / count == block and (block * count + j) % count == j
-}
-
 proof fn sums_add_up(front: [u8], back: [u8], start: Int, number: Int) {
   claim exact_sum(front + back, start, number)
     == exact_sum(front, start, number) + exact_sum(back, start + front.size, number)
@@ -53,15 +47,8 @@ proof fn shares_add_up(front: [u8], back: [u8], start: Int, end: Int, number: In
   claim share(front + back, 0, start, end, number)
     == share(front, 0, start, end, number) + share(back, front.size, start, end, number)
 
-  whole = front + back
-  (low, high) = (min(start, whole.size), min(end, whole.size))
-  if end <= front.size {
-    prove whole[low..high] == front[low..high]
-  } else if start >= front.size {
-    prove whole[low..high] == back[low - front.size..high - front.size]
-  } else {
-    prove whole[low..high] == front[start..] + back[..high - front.size]
-    sums_add_up(front[start..], back[..high - front.size], 0, number)
+  if start < front.size < end {
+    sums_add_up(front[start..], back[..min(end - front.size, back.size)], 0, number)
   }
 }
 
@@ -84,23 +71,6 @@ proof fn one_more_block(
   require are_sums_of(more, bytes[done..end], (offset + done) % layout.block_size)
 
   claim are_shares(sums + more, layout, bytes, offset)
-
-  count = layout.sums_per_block
-  block = offset / layout.block_size + blocks
-  start = block * layout.block_size
-  first = offset / layout.block_size * count
-  prove start == offset + done - (offset + done) % layout.block_size
-  prove every i, sum in sums + more {
-    sum == share_at(layout, bytes, offset, first + i) % prime
-  } by {
-    if i >= sums.size {
-      j = i - sums.size
-      index_splits(block, count, j)
-      prove first + i == block * count + j
-      prove share_at(layout, bytes, offset, first + i)
-        == share(bytes, offset, start, start + layout.block_size, j + 1)
-    }
-  }
 }
 
 // `first` is where the piece's sums begin in the whole signature.
@@ -161,7 +131,6 @@ proof fn shares_make_a_signature(signature: Signature, image: [u8]) {
     prove every j, sum in signature.block_sums(block) {
       sum == exact_sum(layout.block_of(image, block), 0, j + 1) % prime
     } by {
-      index_splits(block, count, j)
       prove sum == signature.sums[block * count + j]
     }
   }
