@@ -91,7 +91,7 @@ pub fn Weights.sums(self, bytes: [u8], start: Size) -> List<Element> {
   require start + bytes.size <= max_block_size
 
   claim result.size == @count and are_sums_of(result, bytes, start)
-  claim never panics except ["deep recursion"]  // `field.point` goes 28 levels deep.
+  claim never panics except ["deep recursion"]  // `field.point` goes under 30 levels deep.
 
   var sums = List<Element>()
   for i, group in @groups {

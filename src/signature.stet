@@ -12,7 +12,11 @@ pub type BlockSize = Int where 1 <= it <= max_block_size
 pub data Layout { block_size: BlockSize, sums_per_block: Count } where sums_per_block <= block_size
 
 // The last block may be short.
-pub fn Layout.block_count(self, image_size: Size) -> Size { image_size.ceil_div(@block_size) }
+pub fn Layout.block_count(self, image_size: Size) -> Size {
+  claim (result - 1) * @block_size < image_size <= result * @block_size
+
+  image_size.ceil_div(@block_size)
+}
 
 pub data Signature { layout: Layout, image_size: Size, sums: List<Element> }
   where sums.size == layout.block_count(image_size) * layout.sums_per_block
