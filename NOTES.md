@@ -5,6 +5,9 @@
   that a block with no sums left is reported as unchecked. Exiting with 0 would let a script flash
   an image that nobody checked, so such a run exits with 3, which is neither "agrees" (0) nor
   "differs" (1). That holds even if every byte of the block is ignored.
+- **Is a CRC-32 enough for rule 5?** No checksum notices all damage. About one random change in four
+  billion gets past this one, and the signature is then believed. A longer checksum would need a new
+  version of the format, so it's left as it is.
 
 ## Rules that must always hold
 1. An image that changed only in the bytes that I ignore is never said to differ.
@@ -26,5 +29,5 @@
   missing bytes are ignored.
 - A short last block has as many sums as any other. An empty image has no blocks, and agrees.
 - Blocks are numbered from 0.
-- `--out` can't be the image, by any name or as standard input. A pipe doesn't say where its bytes
-  come from, so then `--out` is refused if it has the same bytes as the image, unless it's empty.
+- A pipe doesn't say which file its bytes come from. So if the image is piped in, `--out` is refused
+  when it has the same bytes as the image, unless it's empty.

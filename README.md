@@ -32,7 +32,8 @@ from the signature.
 The image can be `-`, for standard input.
 
 `blindsum sign IMAGE -o SIGNATURE` saves a signature. It replaces an older signature or an empty
-file, but no other file, and no device. With the defaults, a signature is 0.4% of the image's size.
+file, but no other file, no device, and not the image itself, even if that comes on standard input.
+With the defaults, a signature is 0.4% of the image's size.
 - `-s`, `--sums N`: the sums for each block, from 1 to 65535, and no more than the block's size. The
   default is 64. Choose more than the number of bytes that anyone will ignore in one block.
 - `-b`, `--block-size SIZE`: up to 128M. The default is 64K, which is 65,536 bytes.
@@ -64,22 +65,50 @@ leaves one sum fewer. The block agrees if all that remain are 0. The file's form
 src/signature_file.stet.
 
 ## What's proved, and what's tested
-Proved, for any block, given its two lists of sums as the formula defines them and the positions to
-ignore in it (`judge` and `verdicts_are_right`, in src/blind.stet):
-- If only ignored bytes changed, the block is never said to differ.
-- If other bytes changed, and no more of them than there are sums left, it's said to differ.
-- It's unchecked exactly when it has no sums left.
+The proofs are about the code that the commands run, for any image, settings and ranges. They cover
+the calls that finish: only the vector code and the two parsers are also proved not to crash.
 
-Also proved:
-- A plain version of the sums follows the formula.
-- Given the blocks' verdicts, the image agrees only if every block does, and differs if any does.
-- No bytes can crash the decoder of signatures, and no text the parser of ranges.
+**Verdicts** (`compare` and `image_verdict_is_right`, in src/comparison.stet), for an image of the
+signed size:
+- If only bytes in your ranges changed, neither a block nor the image is said to differ.
+- If other bytes of a block changed, and no more of them than it has sums left, both are.
+- A block is unchecked exactly when it has no sums left, and then the image doesn't agree.
+- The number in "any change to up to N bytes" is the fewest sums that any block has left.
+
+**Ranges and costs** (src/ranges.stet and src/ledger.stet):
+- Each range that you type is read as just the bytes that it names, and none is dropped.
+- A block's sums left are its sums, less one for each byte of it that you named, however often, down
+  to 0. While it has any left, just those bytes are ignored.
+- An exclusion costs one sum for each byte that it's the first to name, until that block's run out.
+  The costs add up to the sums that the blocks lost.
+
+**Sums** (src/fast_sums.stet and src/signature.stet):
+- The vector code follows the formula above, and nothing in it overflows.
+- However the image is cut into pieces, they join into the same signature, with the formula's sums.
+
+**Signature files** (src/signature_file.stet):
+- Decoding undoes encoding, and a file is accepted only if it's exactly in the format.
+- A signature is refused if any one byte of it has changed, or if it's cut short or extended.
+- That's where the proof stops. Other damage is left to the file's CRC-32, which misses about one
+  random change in four billion. Damage to four neighboring bytes is tested.
+
+**The commands** (src/main.stet and src/report.stet):
+- Both sum every byte that they read, once and in order. Only `check` stops before the end, and only
+  if the image is too long.
+- `check` writes no file, and says that an image of another size differs. Once it has a verdict, its
+  exit code is 0 just if that's "agrees", and 1 just if it's "differs".
+- The report prints those verdicts, costs and sums left, and that N.
+- `sign` changes files only by saving a whole signature at `--out`. If that exists, it has first
+  passed the test that it isn't the image. Whether that test is right is only tested.
+
+The proofs take it on trust that Stet's reader delivers a file's bytes, that nobody changes the
+signature while it's read, and that Stet's fold over several cores gives a plain loop's result. That
+the pieces come in order is also checked on every run.
 
 Only tested:
-- The vector code that works out the sums, and the joining of pieces into blocks. They're compared
-  with the plain version, and with a separate one in Python.
-- Turning ranges into each block's positions and costs, and gathering the blocks' verdicts, against
-  a model that compares the bytes themselves.
-- The report, the exit codes, and refusing a damaged signature or an image of another size.
-- That signing leaves an image alone, and saves all of a signature or none of it, even if the
-  power fails.
+- Reading the command line, other than the ranges' text, and opening the files that it names.
+- The rest of the report: its offsets in hex, the blocks that it lists for an exclusion, its notes
+  on repeated and unpaid bytes, and its counts of blocks. Also error messages, and exit codes 2 and 3.
+- Which files `sign` refuses to replace, and that it saves all of a signature or none of it, even if
+  the power fails.
+- That the built program's signatures match those of a separate version in Python.
