@@ -108,7 +108,8 @@ the pieces come in order is also checked on every run.
 Only tested:
 - Reading the command line, other than the ranges' text, and opening the files that it names.
 - The rest of the report: its offsets in hex, the blocks that it lists for an exclusion, its notes
-  on repeated and unpaid bytes, and its counts of blocks. Also error messages, and exit codes 2 and 3.
+  on repeated and unpaid bytes, and its counts of blocks.
+- Error messages, and exit codes 2 and 3.
 - Which files `sign` refuses to replace, and that it saves all of a signature or none of it, even if
   the power fails.
 - That the built program's signatures match those of a separate version in Python.
