@@ -53,6 +53,16 @@ test "sign never saves over an image" with scenarios {
   })
 }
 
+test "sign keeps a file that only begins like a signature" with scenarios {
+  with_tool(() => {
+    contents = each(concat([encoded(firmware, 16, 6), firmware]), concat(["BLINDSUMS to publish"]))
+    write_file("kept", contents)
+    expect run_command("sign fw -o kept")
+      == trouble("--out names a file that isn't a signature, so it won't be replaced")
+    expect read_file_bytes("kept") == contents
+  })
+}
+
 test "sign keeps a signature that's piped in as the image, and no other" with scenarios {
   with_tool(() => {
     older = encoded("older", 8, 2)
