@@ -88,8 +88,26 @@ fn chosen_layout(options: SignOptions) -> Layout {
   Layout { block_size, sums_per_block: options.sums }
 }
 
+// Whether saving there would lose nothing but an older signature.
+spec fn is_expendable(stat: io.Stat, contents: [u8]) -> Bool {
+  match stat.kind {
+    :file => stat.size == 0 or signature_file.has_shape(contents)
+    :block_device | :char_device => false
+    else => true
+  }
+}
+
 // A slip in the arguments mustn't cost an image, so only a signature or an empty file is replaced.
 fn refuse_to_destroy(image: Path?, out: Path) {
+  claim never uses files except [files.read]
+  claim every contents: List<u8> {
+    if succeeds and io.holds(out.display(), contents) {
+      any io.stat(path) returned found {
+        path == out and if found is some(there) { is_expendable(there, contents) }
+      }
+    }
+  }
+
   stat = io.stat(out) else return
   if is_the_image(image, out, stat) { fail Trouble { message: "--out is the image itself" } }
 

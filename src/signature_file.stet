@@ -41,6 +41,17 @@ pub spec fn has_header(file: [u8], layout: Layout, image_size: Int) -> Bool {
     and (file.le64(16) is some(size) and size == image_size)
 }
 
+// Whether a file has a header, and just the room for its sums and checksum, which may be damaged.
+pub spec fn has_shape(file: [u8]) -> Bool {
+  any header: Header {
+    has_header(file, header.layout, header.image_size)
+      and file.size
+        == header_size
+          + 4 * header.layout.block_count(header.image_size) * header.layout.sums_per_block
+          + 4
+  }
+}
+
 pub fn encode(signed: Signature) -> List<u8> {
   claim spells(result, signed)
 
