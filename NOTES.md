@@ -29,5 +29,8 @@
   missing bytes are ignored.
 - A short last block has as many sums as any other. An empty image has no blocks, and agrees.
 - Blocks are numbered from 0.
+- A file at `--out` counts as an older signature if it has a valid header and just the size that the
+  header gives, even if its sums are damaged. One that's cut short or extended has to be removed by
+  hand.
 - A pipe doesn't say which file its bytes come from. So if the image is piped in, `--out` is refused
   when it has the same bytes as the image, unless it's empty.

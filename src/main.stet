@@ -115,8 +115,9 @@ fn refuse_to_destroy(image: Path?, out: Path) {
   if stat.kind is :block_device | :char_device { fail Trouble { message: "--out is a device" } }
   if stat.kind != :file or stat.size == 0 { return }
 
-  start = io.open(out).read_exact(0, signature_file.magic.size)
-  if start != signature_file.magic.bytes {
+  file = io.open(out)
+  start = file.read_exact(0, signature_file.header_size) else []
+  if signature_file.declared_size(start) != file.size() {
     fail Trouble { message: "--out names a file that isn't a signature, so it won't be replaced" }
   }
 }

@@ -63,6 +63,20 @@ test "sign keeps a file that only begins like a signature" with scenarios {
   })
 }
 
+test "sign replaces a signature whose sums are damaged, but not one that's cut" with scenarios {
+  with_tool(() => {
+    var older = encoded("older", 8, 2)
+    write_file("sig", older[..each(8, 24, older.size - 1)])
+    expect run_command("sign fw -o sig")
+      == trouble("--out names a file that isn't a signature, so it won't be replaced")
+
+    older[signature_file.header_size] ^= 1
+    write_file("sig", older)
+    expect run_command("sign fw -o sig") == CommandResult {}
+    expect read_file_bytes("sig") == encoded(firmware, 65_536, 64)
+  })
+}
+
 test "sign keeps a signature that's piped in as the image, and no other" with scenarios {
   with_tool(() => {
     older = encoded("older", 8, 2)

@@ -11,7 +11,7 @@ import crc
 import ./field { Element }
 import ./signature { BlockSize, Layout, Signature }
 
-pub const magic = "BLINDSUM"
+const magic = "BLINDSUM"
 const version = 1
 pub const header_size = 24
 
@@ -89,6 +89,16 @@ pub fn decode_header(file: [u8]) -> Header fails Invalid {
   sum_count = i128(layout.block_count(image_size)) * sums_per_block
   file_size = Size.of(header_size + 4 * sum_count + 4) else fail :out_of_range
   Header { layout, image_size, file_size }
+}
+
+// The size of a signature that begins with these bytes, if one can.
+pub fn declared_size(start: [u8]) -> Size? {
+  claim every file: List<u8> {
+    if file.starts_with(start) and result == file.size { has_shape(file) }
+  }
+
+  header = decode_header(start) catch _ { return none }
+  header.file_size
 }
 
 pub fn decode(file: [u8]) -> Signature fails Invalid {
