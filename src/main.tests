@@ -1,8 +1,9 @@
 // These tests run the real main on a simulated machine.
 import server/scenarios {
   CommandResult, check_all_or_nothing, check_concurrent, read_file, read_file_bytes, run_command,
-  write_file,
+  start_command, write_file,
 }
+import tasks
 
 const firmware = "boot....sn=0000;code....cal=00;.end"
 
@@ -88,6 +89,22 @@ test "sign keeps a signature that's piped in as the image, and no other" with sc
     other = encoded("other", 8, 2)
     expect run_command("sign - -o sig", input: other) == CommandResult {}
     expect read_file_bytes("sig") == encoded(other, 65_536, 64)
+  })
+}
+
+test "sign keeps a file that arrives at --out while the image is read" with scenarios {
+  with_tool(() => {
+    if each(false, true) { write_file("out", encoded("older", 8, 2)) }
+    signing = start_command("sign - -o out")
+    signing.type_text("a slow download")
+    _ = tasks.sleep(1s)
+    write_file("out", firmware)
+    signing.close_input()
+
+    expect signing.wait_for_exit(1m) == 2
+    expect signing.stderr()
+      == trouble("--out names a file that isn't a signature, so it won't be replaced").stderr
+    expect read_file("out") == firmware
   })
 }
 
