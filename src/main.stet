@@ -46,9 +46,10 @@ table exit_code(verdict: Verdict) -> u8 {
 }
 
 fn sign(image: Path?, out: Path, layout: Layout) {
-  // Nothing is saved until the whole image has been read, or over a file that should be kept.
+  // Nothing is saved until the whole image has been read, and what's at --out by then has passed.
   claim before io.save(path, _) {
-    refuse_to_destroy(out: path) returned _ and sum_image returned _
+    sum_image returned _
+      and after sum_image returned _ { refuse_to_destroy(image, path) returned _ }
   }
 
   claim before io.save(path, _) {
