@@ -32,5 +32,6 @@
 - A file at `--out` counts as an older signature if it has a valid header and just the size that the
   header gives, even if its sums are damaged. One that's cut short or extended has to be removed by
   hand.
+- `--out` is judged before the image is read, and again just before the save.
 - A pipe doesn't say which file its bytes come from. So if the image is piped in, `--out` is refused
   when it has the same bytes as the image, unless it's empty.

@@ -68,12 +68,16 @@ fn sign(image: Path?, out: Path, layout: Layout) {
 
   claim if succeeds { io.save returned _ }
 
-  refuse_to_destroy(image, out)
+  refuse_to_destroy(image, out)  // This spares the user a long wait for a refusal.
   reader = io.reader_or_stdin(image)
   is_pipe = reader.size() is none
   signed = sum_image(reader, layout)
   if is_pipe { refuse_to_destroy_source(signed, out) }
-  io.save(out, signature_file.encode(signed))
+  encoded = signature_file.encode(signed)
+
+  // Reading can take minutes, and another file may have been put there since.
+  refuse_to_destroy(image, out)
+  io.save(out, encoded)
 }
 
 fn chosen_layout(options: SignOptions) -> Layout {
