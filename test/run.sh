@@ -62,14 +62,13 @@ for original in empty image.sig; do
     cmp "$original" "$name"
   done
 
+  expect_exit 2 sh -c 'cat own | "$PROGRAM" sign - -o own'
+  cmp "$original" own
+
   # A copy is another file.
   expect_exit 0 "$PROGRAM" sign - -o own < "$original"
   expect_exit 0 "$PROGRAM" check "$original" own
 done
-
-cp image.sig own
-expect_exit 2 sh -c 'cat own | "$PROGRAM" sign - -o own'
-cmp image.sig own
 
 expect_exit 2 "$PROGRAM" sign missing -o missing.sig
 expect_text err 'no such file or folder'
