@@ -54,6 +54,16 @@ test "sign never saves over an image" with scenarios {
   })
 }
 
+test "no image is replaced, whatever it has and however it's read" (bytes: List<u8>)
+    with scenarios {
+  with_tool(() => {
+    image = if each(false, true) { encoded(bytes, 8, 2) } else { copy bytes }
+    write_file("image", image)
+    expect run_command("sign {each("image", "-")} -o image", input: image).exit_code == 2
+    expect read_file_bytes("image") == image
+  })
+}
+
 test "sign keeps a file that only begins like a signature" with scenarios {
   with_tool(() => {
     contents = each(concat([encoded(firmware, 16, 6), firmware]), concat(["BLINDSUMS to publish"]))
