@@ -34,4 +34,4 @@
   hand.
 - `--out` is judged before the image is read, and again just before the save.
 - A pipe doesn't say which file its bytes come from. So if the image is piped in, `--out` is refused
-  when it has the same bytes as the image, unless it's empty.
+  when it has the same bytes as the image, even if both are empty.

@@ -140,7 +140,7 @@ fn is_the_image(image: Path?, out: Path, stat: io.Stat) -> Bool {
 // A pipe doesn't say which file it's fed from, so a file that has the image's bytes is kept.
 fn refuse_to_destroy_source(signed: Signature, out: Path) {
   stat = io.stat(out) else return
-  if stat.kind != :file or stat.size == 0 or stat.size != signed.image_size { return }
+  if stat.kind != :file or stat.size != signed.image_size { return }
 
   if sum_image(io.reader(out), signed.layout) == signed {
     fail Trouble { message: "--out has the same bytes as the image, so it won't be replaced" }
