@@ -168,6 +168,15 @@ fn check(image: Path?, signature_path: Path, ignored: [Range]) -> Verdict {
     }
   }
 
+  // Only an image of another size goes without a comparison.
+  claim if succeeds and not comparison.compare returned _ {
+    any load_signature(path) returned signed {
+      path == signature_path and any sum_image(_, _, stop_after) returned seen {
+        stop_after >= signed.image_size and seen.image_size != signed.image_size
+      }
+    }
+  }
+
   signed = load_signature(signature_path)
   if ignored.first_where(range => range.end > signed.image_size) is some(range) {
     fail Trouble {
@@ -249,6 +258,9 @@ fn Chunks.next(edit self) -> (Size, List<u8>)? {
     @has_ended == (chunk is none)
       and if chunk is some(bytes) { @bytes == old @bytes + bytes } else { @bytes == old @bytes }
   }
+
+  // Only the reader can say that the image has ended, and a failed read doesn't.
+  claim if succeeds and not io.Reader.next returned _ { @has_ended == old @has_ended }
 
   if @offset > @stop_after { return none }
   chunk = @reader.next()
