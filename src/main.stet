@@ -68,6 +68,9 @@ fn sign(image: Path?, out: Path, layout: Layout) {
 
   claim if succeeds { io.save returned _ }
 
+  // The image that's opened is the one that was named.
+  claim before io.reader_or_stdin(opened) { opened == image }
+
   refuse_to_destroy(image, out)  // This spares the user a long wait for a refusal.
   reader = io.reader_or_stdin(image)
   is_pipe = reader.size() is none
@@ -149,6 +152,7 @@ fn refuse_to_destroy_source(signed: Signature, out: Path) {
 
 fn check(image: Path?, signature_path: Path, ignored: [Range]) -> Verdict {
   claim never uses files except [files.read]
+  claim before io.reader_or_stdin(opened) { opened == image }
 
   // What's compared is the named signature and the whole image, with the ranges that were given.
   claim before comparison.compare(signed, seen, named) {
@@ -306,11 +310,20 @@ fn holds(fact: ProofOnly<Bool>) {
 
 fn run(command: Command) -> u8 {
   // A check exits with 0 only if the image agrees, and with 1 only if it differs.
-  claim if succeeds and command is :check(_, _, options) {
-    any check(_, _, ignored) returned verdict {
-      are_ranges_of(items_of(options.ignore), ignored)
+  claim if succeeds and command is :check(image, signature, options) {
+    any check(checked, against, ignored) returned verdict {
+      checked == image.path()
+        and against == signature.path()
+        and are_ranges_of(items_of(options.ignore), ignored)
         and (result == 0) == (verdict == :agrees)
         and (result == 1) == (verdict == :differs)
+    }
+  }
+
+  // A sign that succeeds has signed the named image, with the chosen settings.
+  claim if succeeds and command is :sign(image, options) {
+    result == 0 and any chosen_layout(_) returned layout {
+      sign(image.path(), options.out.path(), layout) returned _
     }
   }
 
@@ -325,6 +338,10 @@ fn run(command: Command) -> u8 {
 }
 
 fn main() -> u8 {
+  // The exit code is the command's own, and trouble never looks like a verdict.
+  claim every run(_) returned code { result == code }
+  claim if run failed _ { result == 2 }
+
   command = cli.read<Command>("blindsum") catch e { return cli.report(e) }
   run(command) catch e {
     message = match e {
