@@ -6,8 +6,19 @@
   an image that nobody checked, so such a run exits with 3, which is neither "agrees" (0) nor
   "differs" (1). That holds even if every byte of the block is ignored.
 - **Is a CRC-32 enough for rule 5?** No checksum notices all damage. About one random change in four
-  billion gets past this one, and the signature is then believed. A longer checksum would need a new
-  version of the format, so it's left as it is.
+  billion gets past this one, and the signature is then believed, so an intact image can be said to
+  differ. Five neighboring bytes are enough. A longer checksum would need a new version of the
+  format, so it's left as it is.
+- **Should `-o /dev/stdout` be allowed when it's redirected to a file?** It's written as a stream,
+  which rule 7 can't cover: a full disk leaves half a signature (exit 2), and `>> old.sig` adds a
+  second one to the first (exit 0). `check` refuses both. The alternative is to allow only a pipe.
+- **Is a last look at `--out` enough?** It looks there just before it saves, so a file that another
+  program puts there during the save itself is still replaced. Saving only under a free name would
+  close that, but you'd then have to remove an older signature yourself.
+- **Should an image that changes while it's read be refused?** One that shrinks is. One that grows
+  is read up to the size that it had at the start, so `check` can say that it agrees, and other
+  changes aren't noticed. Nor can `sign -` tell that its pipe's writer died early. The alternative
+  is to compare a file's size and time afterward, and to have a pipe's size given.
 
 ## Rules that must always hold
 1. An image that changed only in the bytes that I ignore is never said to differ.

@@ -33,6 +33,7 @@ The image can be `-`, for standard input.
 
 `blindsum sign IMAGE -o SIGNATURE` saves a signature. It replaces an older signature or an empty
 file, but no other file, no device, and not the image itself, even if that comes on standard input.
+With `-o /dev/stdout` it prints the signature, and a failed write can then leave part of one.
 With the defaults, a signature is 0.4% of the image's size.
 - `-s`, `--sums N`: the sums for each block, from 1 to 65535, and no more than the block's size. The
   default is 64. Choose more than the number of bytes that anyone will ignore in one block.
@@ -49,9 +50,10 @@ With the defaults, a signature is 0.4% of the image's size.
 | 2 | The arguments are wrong, a file can't be read or written, or the signature is damaged. |
 | 3 | No block differs, but some are unchecked. |
 
-Both commands stream the image, and keep about twice the signature's size in memory. With the
-defaults, a cached 1 GiB image takes 0.3 s on four cores with AVX-512, or 0.6 s with AVX2. More sums
-take proportionally longer.
+Both commands stream the image, and keep about twice the signature's size in memory, and 1 KB for
+each of `--sums`. With the defaults, a cached 1 GiB image takes 0.3 s on four cores with AVX-512, or
+0.6 s with AVX2. More sums take proportionally longer, and blocks under 1K are slower too. Each
+ignored byte takes a pass over its block's sums, which comes to 3.5 s for a block at the limit.
 
 ## How it works
 The field is the integers modulo the prime p = 2013265921. The byte b[i] at position i of a block
@@ -94,22 +96,27 @@ signed size:
 
 **The commands** (src/main.stet and src/report.stet):
 - Both sum every byte that they read, once and in order. Only `check` stops before the end, and only
-  if the image is too long.
-- `check` writes no file, and says that an image of another size differs. Once it has a verdict, its
-  exit code is 0 just if that's "agrees", and 1 just if it's "differs".
+  if the image is too long. A failed read is never taken for the end.
+- `check` writes no file. It says that an image of another size differs, and compares any other
+  before it gives a verdict. Its exit code is then 0 just if that's "agrees", and 1 just if
+  it's "differs". If either command fails, the code is 2.
 - The report prints those verdicts, costs and sums left, and that N.
-- `sign` changes files only by saving a whole signature at `--out`. If that exists, it has first
-  passed the test that it isn't the image. Whether that test is right is only tested.
+- `sign` changes files only by saving a whole signature at `--out`, and succeeds only if it has.
+- After the reading and before that save, it has found no device at `--out`, and no file but an
+  empty one or one with a signature's header and size. A file that arrives later isn't covered.
+- What's at `--out` has also passed the test that it isn't the image. Whether that test is right is
+  only tested.
 
-The proofs take it on trust that Stet's reader delivers a file's bytes, that nobody changes the
-signature while it's read, and that Stet's fold over several cores gives a plain loop's result. That
-the pieces come in order is also checked on every run.
+The proofs take it on trust that Stet's reader delivers a file's bytes, that nobody changes a
+file while it's read, and that Stet's fold over several cores gives a plain loop's result. That the
+pieces come in order is also checked on every run.
 
 Only tested:
-- Reading the command line, other than the ranges' text, and opening the files that it names.
+- Reading the command line, other than the ranges' text, and that the bytes that are summed come
+  from the image that it names.
 - The rest of the report: its offsets in hex, the blocks that it lists for an exclusion, its notes
   on repeated and unpaid bytes, and its counts of blocks.
-- Error messages, and exit codes 2 and 3.
-- Which files `sign` refuses to replace, and that it saves all of a signature or none of it, even if
-  the power fails.
+- Error messages, exit code 3, and that good input isn't refused with exit code 2.
+- That `sign` keeps an image that's piped in from `--out`, and that it saves all of a signature or
+  none of it, even if the power fails.
 - That the built program's signatures match those of a separate version in Python.
