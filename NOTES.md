@@ -1,20 +1,6 @@
 # Notes
 
 ## Open questions
-- **Is an unchecked block a success?** The spec says that ignored bytes never cause a failure, and
-  that a block with no sums left is reported as unchecked. Exiting with 0 would let a script flash
-  an image that nobody checked, so such a run exits with 3, which is neither "agrees" (0) nor
-  "differs" (1). That holds even if every byte of the block is ignored.
-- **Is a CRC-32 enough for rule 5?** No checksum notices all damage. About one random change in four
-  billion gets past this one, and the signature is then believed, so an intact image can be said to
-  differ. Five neighboring bytes are enough. A longer checksum would need a new version of the
-  format, so it's left as it is.
-- **Should `-o /dev/stdout` be allowed when it's redirected to a file?** It's written as a stream,
-  which rule 7 can't cover: a full disk leaves half a signature (exit 2), and `>> old.sig` adds a
-  second one to the first (exit 0). `check` refuses both. The alternative is to allow only a pipe.
-- **Is a last look at `--out` enough?** It looks there just before it saves, so a file that another
-  program puts there during the save itself is still replaced. Saving only under a free name would
-  close that, but you'd then have to remove an older signature yourself.
 - **Should an image that changes while it's read be refused?** One that shrinks is. One that grows
   is read up to the size that it had at the start, so `check` can say that it agrees, and other
   changes aren't noticed. Nor can `sign -` tell that its pipe's writer died early. The alternative
@@ -26,12 +12,15 @@
 3. A block with no sums left is reported as unchecked, and never as agreeing.
 4. An ignored byte costs one sum, in its own block only, however often I name it, and the report
    says what each exclusion cost.
-5. A damaged signature, or an image of another size, never passes.
+5. A signature with one changed byte, or that's cut short or extended, is always refused, and one
+   with other damage very likely is. An image of another size never passes.
 6. A signature depends only on the image and my two settings, and not on the machine or on how the
    bytes arrived.
-7. Signing never harms the image, or leaves half a signature.
+7. Signing never harms the image, or leaves half a signature, except that a printed signature may be
+   left partial when the write fails, with exit code 2.
 
 ## Other rules
+- An unchecked block isn't a success. It gives exit code 3, even if all of its bytes are ignored.
 - Exclusions are charged and listed in the order of their first bytes, whatever order they were
   given in. A byte that's named twice is charged to the first in that order.
 - A range that reaches past the signed image's end is refused, and so is a decimal number with a
@@ -43,6 +32,7 @@
 - A file at `--out` counts as an older signature if it has a valid header and just the size that the
   header gives, even if its sums are damaged. One that's cut short or extended has to be removed by
   hand.
-- `--out` is judged before the image is read, and again just before the save.
+- `--out` is judged before the image is read, and again just before the save. A file that another
+  program puts there during the save itself is replaced.
 - A pipe doesn't say which file its bytes come from. So if the image is piped in, `--out` is refused
   when it has the same bytes as the image, even if both are empty.
