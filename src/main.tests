@@ -156,6 +156,61 @@ test "check exits with 1 if the image differs, and with 3 if a block is unchecke
   })
 }
 
+test "a release is signed, checked and signed again, by name and through a pipe" with scenarios {
+  with_tool(() => {
+    write_file("fw", "0123456789abcdefghijklmnopqrstuv")
+    write_file("unit", "SERIAL-NUMBER-42ghijklmnopqrstuv")
+    write_file("longer", "0123456789abcdefghijklmnopqrstuvx\n")
+    write_file("empty.sig", "")
+
+    expect run_command("sign fw -o fw.sig -b 16 -s 4") == CommandResult {}
+    expect run_command("check fw fw.sig") == CommandResult {
+      stdout: """
+        blocks 0-1 (0x0-0x1f): agree, 4 of 4 sums left in each
+        AGREES: any change to up to 4 bytes of a block would have been caught
+
+        """,
+    }
+
+    expect run_command("check longer fw.sig") == CommandResult {
+      exit_code: 1,
+      stdout: "DIFFERS: the image is longer than the signed one, which had 32 bytes\n",
+    }
+
+    // A block is unchecked even if all of it is ignored.
+    expect run_command("check unit fw.sig -i 0+16") == CommandResult {
+      exit_code: 3,
+      stdout: """
+        ignored 0x0-0xf (16 bytes in block 0): used 4 sums, none left for 12 bytes
+        block 0 (0x0-0xf): unchecked, 0 of 4 sums left
+        block 1 (0x10-0x1f): agrees, 4 of 4 sums left
+        UNCHECKED: no sums left in 1 of 2 blocks, and no changes found elsewhere
+
+        """,
+    }
+
+    second = "second release, 25 bytes\n"
+    expect run_command("sign - -o fw.sig -b 16 -s 4", input: second) == CommandResult {}
+    expect run_command("check - fw.sig", input: second) == CommandResult {
+      stdout: """
+        blocks 0-1 (0x0-0x18): agree, 4 of 4 sums left in each
+        AGREES: any change to up to 4 bytes of a block would have been caught
+
+        """,
+    }
+
+    expect run_command("sign fw -o empty.sig -b 16 -s 4") == CommandResult {}
+    expect run_command("check fw empty.sig -i 15-16") == CommandResult {
+      stdout: """
+        ignored 0xf-0x10 (2 bytes in blocks 0-1): used 2 sums
+        blocks 0-1 (0x0-0x1f): agree, 3 of 4 sums left in each
+        AGREES: any change to up to 3 bytes of a block would have been caught, apart from ignored ones
+
+        """,
+    }
+  })
+}
+
 // Zeros add nothing to a sum, so only the size gives them away.
 test "an image of another size differs, whatever is ignored" with scenarios {
   with_tool(() => {
