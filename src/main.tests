@@ -1,8 +1,9 @@
 // These tests run the real main on a simulated machine.
 import server/scenarios {
-  CommandResult, check_all_or_nothing, check_concurrent, read_file, read_file_bytes, run_command,
-  start_command, write_file,
+  CommandResult, check_all_or_nothing, check_concurrent, main_host, read_file, read_file_bytes,
+  run_command, start_command, write_file,
 }
+import sim
 import tasks
 
 const firmware = "boot....sn=0000;code....cal=00;.end"
@@ -263,6 +264,60 @@ test "a header that promises a huge signature isn't believed" with scenarios {
     write_file("sig", file)
     expect run_command("check fw sig")
       == trouble("\"sig\": the signature is damaged: it's too short or too long")
+  })
+}
+
+// What a user has after a command: what it printed, and the file "sig".
+data Outcome { result: CommandResult, saved: List<u8>? }
+
+// Runs a command on an image that "sig" was made from, and calls `change` before its nth file
+// operation. Returns none if it has fewer.
+fn outcome_with_change(command: Str, image: [u8], n: Int, change: concurrent fn()) -> Outcome? {
+  main_host().edit_disk(disk => { disk.files["fw"] = copy image })
+  write_file("sig", encoded(image, 4096, 1))
+  (result, change_was_made) =
+    sim.pause_at_file_operation(n, 1m, () => run_command(command), _ => change())
+
+  if change_was_made is none { return none }
+  Outcome { result, saved: read_file_bytes("sig") }
+}
+
+type ImageSize = Int where 0 <= it <= 20_000
+
+// Every byte changes, so an answer for either version shows that none of the other was read.
+test "whenever an image is rewritten, the answer is for one whole version, or there's none" (
+  other_size: ImageSize,
+) with scenarios {
+  with_tool(() => {
+    command = each("sign fw -o sig -b 4K -s 2", "check fw sig")
+    first = List.filled(13_000, u8(1))
+    second = List.filled(each(first.size, other_size), u8(2))
+    keeps_time = second.size != first.size and each(false, true)
+    older = encoded(first, 4096, 1)
+
+    answers = [copy first, copy second].map(image => {
+      write_file("fw", image)
+      write_file("sig", older)
+      Outcome { result: run_command(command), saved: read_file_bytes("sig") }
+    })
+
+    refusal = Outcome {
+      result: trouble("\"fw\": the image changed while it was read"),
+      saved: older,
+    }
+
+    var operation = 1, was_refused = false
+    while outcome_with_change(command, first, operation, () => {
+      main_host().edit_disk(disk => {
+        if keeps_time { disk.files["fw"] = copy second } else { disk.write_file("fw", second) }
+      })
+    }) is some(outcome) {
+      expect answers.has(outcome) or outcome == refusal
+      was_refused = was_refused or outcome == refusal
+      operation += 1
+    }
+
+    expect was_refused
   })
 }
 
