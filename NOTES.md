@@ -1,11 +1,5 @@
 # Notes
 
-## Open questions
-- **Should an image that changes while it's read be refused?** One that shrinks is. One that grows
-  is read up to the size that it had at the start, so `check` can say that it agrees, and other
-  changes aren't noticed. Nor can `sign -` tell that its pipe's writer died early. The alternative
-  is to compare a file's size and time afterward, and to have a pipe's size given.
-
 ## Rules that must always hold
 1. An image that changed only in the bytes that I ignore is never said to differ.
 2. If no more of a block's other bytes changed than it has sums left, I'm told that it differs.
@@ -18,6 +12,8 @@
    bytes arrived.
 7. Signing never harms the image, or leaves half a signature, except that a printed signature may be
    left partial when the write fails, with exit code 2.
+8. I get neither a signature nor a verdict for a file whose size or time changed while it was read.
+   Standard input that can only be read as a stream doesn't count as a file.
 
 ## Other rules
 - An unchecked block isn't a success. It gives exit code 3, even if all of its bytes are ignored.
@@ -27,6 +23,8 @@
   leading 0, which may be a hex offset that lacks its 0x.
 - An image of another size is reported as differing, with no report on its blocks, even if the
   missing bytes are ignored.
+- A named image also counts as changed if, after the reading, its name leads to a file of another
+  size or time. One that's only moved or removed doesn't.
 - A short last block has as many sums as any other. An empty image has no blocks, and agrees.
 - Blocks are numbered from 0.
 - A file at `--out` counts as an older signature if it has a valid header and just the size that the

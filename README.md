@@ -43,11 +43,19 @@ With the defaults, a signature is 0.4% of the image's size.
 - `-i`, `--ignore RANGES`: a position (`0x1f0`), the first and last (`0x100-0x10f`), or the first
   and a length (`256+16`). Positions count from 0. Use commas, or repeat the option, for several.
 
+If the image is a regular file, named or on standard input, and its size or modification time
+changes while it's read, both commands say so and exit with 2. There's then no report, and `--out`
+is left as it was. These go unnoticed:
+- A change that keeps the size and the time, and a writer that pauses for the whole reading.
+- A pipe's writer that dies early.
+- A change to a device, or to standard input that can only be read as a stream. That includes a file
+  that's open for writing too (`<> fw`), or that has been partly read already.
+
 | Exit code | Meaning |
 |-|-|
 | 0 | The image was signed, or every block agrees. |
 | 1 | A block differs, or the image's size does. |
-| 2 | The arguments are wrong, a file can't be read or written, or the signature is damaged. |
+| 2 | The arguments are wrong, a file can't be read or written, the image changed while it was read, or the signature is damaged. |
 | 3 | No block differs, but some are unchecked. |
 
 Both commands stream the image, and keep about twice the signature's size in memory, and 1 KB for
@@ -97,6 +105,8 @@ signed size:
 **The commands** (src/main.stet and src/report.stet):
 - Both sum every byte that they read, once and in order. Only `check` stops before the end, and only
   if the image is too long. A failed read is never taken for the end.
+- If the image was opened as a regular file, neither command saves a signature or gives a verdict
+  unless it had the same size and time before and after the reading, as did any file at its name.
 - `check` writes no file. It says that an image of another size differs, and compares any other
   before it gives a verdict. Its exit code is then 0 just if that's "agrees", and 1 just if
   it's "differs". If either command fails, the code is 2.
@@ -108,8 +118,9 @@ signed size:
   only tested.
 
 The proofs take it on trust that Stet's reader delivers a file's bytes, that nobody changes a
-file while it's read, and that Stet's fold over several cores gives a plain loop's result. That the
-pieces come in order is also checked on every run.
+signature while it's read, or an image in one of the ways that go unnoticed, and that Stet's fold
+over several cores gives a plain loop's result. That the pieces come in order is also checked on
+every run.
 
 Only tested:
 - Reading the command line, other than the ranges' text, and that the bytes that are summed come

@@ -68,15 +68,16 @@ fn sign(image: Path?, out: Path, layout: Layout) {
 
   claim if succeeds { io.save returned _ }
 
-  // The image that's opened is the one that was named.
-  claim before io.reader_or_stdin(opened) { opened == image }
+  // The signature is that of the named image, which was read without being seen to change.
+  claim before open_image(opened) { opened == image }
+  claim before io.save(_, file) {
+    any read_image(_, _, _) returned reading { signature_file.spells(file, reading.summed) }
+  }
 
   refuse_to_destroy(image, out)  // This spares the user a long wait for a refusal.
-  reader = io.reader_or_stdin(image)
-  is_pipe = reader.size() is none
-  signed = sum_image(reader, layout)
-  if is_pipe { refuse_to_destroy_source(signed, out) }
-  encoded = signature_file.encode(signed)
+  reading = read_image(image, layout)
+  if reading.is_stream { refuse_to_destroy_source(reading.summed, out) }
+  encoded = signature_file.encode(reading.summed)
 
   // Reading can take minutes, and another file may have been put there since.
   refuse_to_destroy(image, out)
@@ -152,7 +153,11 @@ fn refuse_to_destroy_source(signed: Signature, out: Path) {
 
 fn check(image: Path?, signature_path: Path, ignored: [Range]) -> Verdict {
   claim never uses files except [files.read]
-  claim before io.reader_or_stdin(opened) { opened == image }
+  claim before open_image(opened) { opened == image }
+
+  // There's no report and no verdict unless the image was read without being seen to change.
+  claim before io.write_stdout(_) { read_image returned _ }
+  claim if succeeds { read_image returned _ }
 
   // What's compared is the named signature and the whole image, with the ranges that were given.
   claim before comparison.compare(signed, seen, named) {
@@ -188,7 +193,7 @@ fn check(image: Path?, signature_path: Path, ignored: [Range]) -> Verdict {
     }
   }
 
-  seen = sum_image(io.reader_or_stdin(image), signed.layout, stop_after: signed.image_size)
+  seen = read_image(image, signed.layout, stop_after: signed.image_size).summed
   if seen.image_size != signed.image_size {
     io.write_stdout(report.describe_wrong_size(signed.image_size, seen.image_size))
     return :differs
@@ -242,6 +247,75 @@ fn load_signature(path: Path) -> Signature {
   } catch signature_file.Invalid(problem) {
     fail Trouble { message: "\"{reader.name}\": {problem.message}" }
   }
+}
+
+// An image's sums, and whether it came from a pipe, a device or another stream.
+data Reading { summed: Signature, is_stream: Bool }
+
+spec fn is_unchanged(start: io.Stat, now: io.Stat) -> Bool {
+  (start.size, start.modified) == (now.size, now.modified)
+}
+
+// Sums an image, and fails if it's a regular file that changes meanwhile.
+fn read_image(image: Path?, layout: Layout, stop_after: Size = system.no_limit) -> Reading {
+  // A file is looked at before it's read. A regular one is looked at afterward too, as is its name.
+  claim before io.stdin() { open_image returned none }
+  claim before io.File.reader(_) { io.File.stat returned _ }
+  claim if succeeds {
+    every io.File.stat(_) returned start {
+      start.kind != :file or after sum_image returned _ {
+        io.File.stat returned _ and if image is some(path) { io.stat(path) returned _ }
+      }
+    }
+  }
+
+  // Every look found the same size and time.
+  claim if succeeds {
+    every io.File.stat(_) returned start {
+      start.kind != :file
+        or ((every io.File.stat(_) returned now { is_unchanged(start, now) })
+          and every io.stat(_) returned named {
+            if named is some(now) { is_unchanged(start, now) }
+          })
+    }
+  }
+
+  file = open_image(image)
+    else return Reading { summed: sum_image(io.stdin(), layout, stop_after), is_stream: true }
+
+  // This comes first, because a reader stops at the size that the file had when it was made.
+  start = file.stat()
+  reader = file.reader()
+  is_stream = reader.size() is none
+  summed = sum_image(reader, layout, stop_after) catch e {
+    refuse_if_changed(image, file, start)  // A read fails if the file has shrunk.
+    fail e
+  }
+
+  refuse_if_changed(image, file, start)
+  Reading { summed, is_stream }
+}
+
+// Returns none if it's standard input, and that can only be read as a stream.
+fn open_image(image: Path?) -> io.File? {
+  claim if succeeds and image is some(path) { result is some(file) and file.name == path.display() }
+  claim if succeeds and image is none { io.open_stdin returned _ and io.open never called }
+
+  if image is some(path) { io.open(path) } else { io.open_stdin() }
+}
+
+fn refuse_if_changed(image: Path?, file: io.File, start: io.Stat) {
+  if start.kind != :file { return }
+
+  // The name may lead to another file by now, which is the one that the user would go on to use.
+  named = if image is some(path) { io.stat(path) } else { none }
+  if has_changed(start, file.stat()) or (named is some(now) and has_changed(start, now)) {
+    fail Trouble { message: "\"{file.name}\": the image changed while it was read" }
+  }
+}
+
+fn has_changed(start: io.Stat, now: io.Stat) -> Bool {
+  now.size != start.size or now.modified != start.modified
 }
 
 // It stops early once it has read more than `stop_after` bytes, since a device may never end.

@@ -321,6 +321,25 @@ test "whenever an image is rewritten, the answer is for one whole version, or th
   })
 }
 
+test "an image is refused if another file takes its name, but not if it's only moved"
+    with scenarios {
+  with_tool(() => {
+    is_replaced = each(false, true)
+    image = List.filled(13_000, u8(1))
+    var operation = 1, was_refused = false
+    while outcome_with_change("check fw sig", image, operation, () => {
+      main_host().run_function(() => io.rename("fw", "moved") catch e { panic("{e}") })
+      if is_replaced { write_file("fw", "the next release") }
+    }) is some(outcome) {
+      was_refused =
+        was_refused or outcome.result == trouble("\"fw\": the image changed while it was read")
+      operation += 1
+    }
+
+    expect was_refused == is_replaced
+  })
+}
+
 test "whatever fails, the signature is the old one or the new one" with scenarios {
   with_tool(() => {
     write_file("sig", encoded("older", 8, 2))

@@ -6,7 +6,7 @@ import subprocess
 import time
 
 PROGRAM = os.environ["PROGRAM"]
-SIZE = 256 << 20
+SIZE = 32 << 20
 
 
 def make_image():
@@ -48,7 +48,7 @@ def run_with_change(arguments, change):
     ) as process:
         # Neither wait reaps the process, so its count can be read even if it has ended.
         has_ended = os.WEXITED | os.WNOWAIT
-        while bytes_read(process) < SIZE // 64:
+        while bytes_read(process) < SIZE // 32:
             if os.waitid(os.P_PID, process.pid, has_ended | os.WNOHANG):
                 break
             time.sleep(0.001)
