@@ -46,6 +46,14 @@ expect_exit 2 "$PROGRAM" sign image -o /dev/null
 expect_text err 'is a device'
 "$PROGRAM" sign image -o /dev/stdout | cmp - image.sig
 
+# A signature isn't printed onto an older one.
+echo short > short
+for target in '/dev/stdout >>' '/dev/fd/1 >>' '/dev/stderr 2>>' '/dev/stdout 1<>'; do
+  cp image.sig old.sig
+  expect_exit 2 sh -c "\"\$PROGRAM\" sign short -o $target old.sig"
+  cmp image.sig old.sig
+done
+
 # An image on standard input is kept even if it's a file that --out may otherwise replace.
 : > empty
 for original in empty image.sig; do
