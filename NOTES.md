@@ -14,6 +14,8 @@
    left partial when the write fails, with exit code 2.
 8. I get neither a signature nor a verdict for a file whose size or time changed while it was read.
    Standard input that can only be read as a stream doesn't count as a file.
+9. When `sign` exits with 0 and `--out` leads to a file, that file holds one whole signature and
+   nothing else.
 
 ## Other rules
 - An unchecked block isn't a success. It gives exit code 3, even if all of its bytes are ignored.
@@ -34,3 +36,9 @@
   program puts there during the save itself is replaced.
 - A pipe doesn't say which file its bytes come from. So if the image is piped in, `--out` is refused
   when it has the same bytes as the image, even if both are empty.
+- `--out` is written as a stream if it's spelled as a path under /dev or /sys, other than /dev/shm.
+  So `-o /dev/fd/3` can't replace an older signature either.
+- If standard error leads to the older signature that `sign` refuses to print onto, it exits with 2
+  and no message, since a message would spoil that signature.
+- If a file has more than the signature after it's printed there, as when another program writes to
+  it too, the exit code is 2, and what was printed stays.

@@ -33,7 +33,8 @@ The image can be `-`, for standard input.
 
 `blindsum sign IMAGE -o SIGNATURE` saves a signature. It replaces an older signature or an empty
 file, but no other file, no device, and not the image itself, even if that comes on standard input.
-With `-o /dev/stdout` it prints the signature, and a failed write can then leave part of one.
+With `-o /dev/stdout` it prints the signature, to a pipe or an empty file, and a failed write can
+then leave part of one. It refuses to print to a file that isn't empty, as by `>> old.sig`.
 With the defaults, a signature is 0.4% of the image's size.
 - `-s`, `--sums N`: the sums for each block, from 1 to 65535, and no more than the block's size. The
   default is 64. Choose more than the number of bytes that anyone will ignore in one block.
@@ -114,6 +115,8 @@ signed size:
 - `sign` changes files only by saving a whole signature at `--out`, and succeeds only if it has.
 - After the reading and before that save, it has found no device at `--out`, and no file but an
   empty one or one with a signature's header and size. A file that arrives later isn't covered.
+- If `--out` counts as a stream, any file that it found there was empty, and it succeeds only if
+  that file then has just the signature's size. Which paths are streams is only tested.
 - What's at `--out` has also passed the test that it isn't the image. Whether that test is right is
   only tested.
 
@@ -129,5 +132,5 @@ Only tested:
   on repeated and unpaid bytes, and its counts of blocks.
 - Error messages, exit code 3, and that good input isn't refused with exit code 2.
 - That `sign` keeps an image that's piped in from `--out`, and that it saves all of a signature or
-  none of it, even if the power fails.
+  none of it, even if the power fails, unless it's printing it.
 - That the built program's signatures match those of a separate version in Python.

@@ -37,6 +37,9 @@ SignOptions is cli.Cli {
 // A reason why the command can't be carried out.
 type Trouble { message: Text }
 
+// A refusal with no message, because standard error leads to the signature that it protects.
+type SilentRefusal {}
+
 const trouble_code: u8 = 2
 
 table exit_code(verdict: Verdict) -> u8 {
@@ -56,7 +59,7 @@ fn sign(image: Path?, out: Path, layout: Layout) {
     io.stat(path) returned none or is_the_image(image, path, _) returned false
   }
 
-  // The only file that's written is --out, which gets a whole signature in one atomic save.
+  // The only file that's written is --out, which gets a whole signature in one save.
   claim never uses files except [files.read, io.save]
   claim before io.save(path, file, durable) {
     path == out and durable and any sum_image(_, _, stop_after) returned signed {
@@ -67,6 +70,15 @@ fn sign(image: Path?, out: Path, layout: Layout) {
   }
 
   claim if succeeds { io.save returned _ }
+
+  // If the signature was printed to a file, that file then had just its size.
+  claim if succeeds and is_streamed(out.display()) {
+    after io.save(_, file, _) returned _ {
+      any io.stat(path) returned found {
+        path == out and if found is some(there) and there.kind == :file { there.size == file.size }
+      }
+    }
+  }
 
   // The signature is that of the named image, which was read without being seen to change.
   claim before open_image(opened) { opened == image }
@@ -82,6 +94,26 @@ fn sign(image: Path?, out: Path, layout: Layout) {
   // Reading can take minutes, and another file may have been put there since.
   refuse_to_destroy(image, out)
   io.save(out, encoded)
+
+  // Even in an empty file, a stream may begin past the start, or be shared with another writer.
+  if is_streamed(out.display()) and io.stat(out) is some(stat) {
+    if stat.kind == :file and stat.size != encoded.size {
+      fail Trouble { message: "--out leads to a file that doesn't hold just the signature" }
+    }
+  }
+}
+
+// Whether `io.save` writes straight into the file at this path, and doesn't replace it. It goes by
+// the path's spelling, and refuses any other link to a standard stream, so none is followed here.
+fn is_streamed(path: Str) -> Bool {
+  names = path.split('/').filter(name => name is not "" | ".")
+  if not path.starts_with("/") or names.has("..") { return false }
+
+  match names {
+    ["dev", "shm", ..] => false
+    ["dev" | "sys", ..] => true
+    else => false
+  }
 }
 
 fn chosen_layout(options: SignOptions) -> Layout {
@@ -97,10 +129,11 @@ fn chosen_layout(options: SignOptions) -> Layout {
   Layout { block_size, sums_per_block: options.sums }
 }
 
-// Whether saving there would lose nothing but an older signature.
-spec fn is_expendable(stat: io.Stat, contents: [u8]) -> Bool {
+// Whether saving there would lose nothing but an older signature, and leave none of that behind.
+spec fn is_expendable(path: Path, stat: io.Stat, contents: [u8]) -> Bool {
   match stat.kind {
-    :file => stat.size == 0 or signature_file.has_shape(contents)
+    :file =>
+      stat.size == 0 or (signature_file.has_shape(contents) and not is_streamed(path.display()))
     :block_device | :char_device => false
     else => true
   }
@@ -112,7 +145,7 @@ fn refuse_to_destroy(image: Path?, out: Path) {
   claim every contents: List<u8> {
     if succeeds and io.holds(out.display(), contents) {
       any io.stat(path) returned found {
-        path == out and if found is some(there) { is_expendable(there, contents) }
+        path == out and if found is some(there) { is_expendable(out, there, contents) }
       }
     }
   }
@@ -128,6 +161,13 @@ fn refuse_to_destroy(image: Path?, out: Path) {
   start = file.read_exact(0, signature_file.header_size) else []
   if signature_file.declared_size(start) != file.size() {
     fail Trouble { message: "--out names a file that isn't a signature, so it won't be replaced" }
+  }
+
+  if is_streamed(out.display()) {
+    if io.is_same_file(out, "/dev/stderr") { fail SilentRefusal {} }
+    fail Trouble {
+      message: "--out would print onto an older signature; name that file to replace it",
+    }
   }
 }
 
@@ -421,6 +461,7 @@ fn main() -> u8 {
     message = match e {
       Trouble(trouble) => trouble.message
       io.Error(error) => "{error}"
+      SilentRefusal(_) => return trouble_code
     }
 
     io.report(trouble_code, "blindsum: {system.unquoted_line(message)}")

@@ -11,7 +11,7 @@ def signature(image):
 
 
 def sign(script, before):
-    """Runs a script while the file "sig" has these bytes. Returns the exit code and its new ones."""
+    """Puts bytes in the file "sig", runs a script, and returns its exit code and the file."""
     with open("sig", "wb") as file:
         file.write(before)
     code = subprocess.run(["sh", "-c", script], capture_output=True).returncode

@@ -53,6 +53,7 @@ for target in '/dev/stdout >>' '/dev/fd/1 >>' '/dev/stderr 2>>' '/dev/stdout 1<>
   expect_exit 2 sh -c "\"\$PROGRAM\" sign short -o $target old.sig"
   cmp image.sig old.sig
 done
+expect_text err 'would print onto an older signature'
 
 # An image on standard input is kept even if it's a file that --out may otherwise replace.
 : > empty
