@@ -16,6 +16,12 @@
    Standard input that can only be read as a stream doesn't count as a file.
 9. When `sign` exits with 0 and `--out` leads to a file, that file holds one whole signature and
    nothing else.
+10. With `--locate`, if from 1 to half as many of a block's bytes changed as it has sums left, apart
+    from ignored ones, I'm shown exactly those, with their true old and new values, whatever
+    happened to the ignored ones.
+11. Whatever the image, adding the suggested `--ignore` makes every located block agree, and leaves
+    each other block's result as it was.
+12. `--locate` never changes a verdict, a cost or the exit code.
 
 ## Other rules
 - An unchecked block isn't a success. It gives exit code 3, even if all of its bytes are ignored.
@@ -29,6 +35,12 @@
   size or time. One that's only moved or removed doesn't.
 - A short last block has as many sums as any other. An empty image has no blocks, and agrees.
 - Blocks are numbered from 0.
+- A block that differs is located only if other values from 0 to 255, for bytes that are inside the
+  image and aren't ignored, would make it agree. Otherwise none of its bytes is listed.
+- A run of changed bytes ends at a block's end, but the suggested `--ignore` joins neighbors across
+  it. The suggestion leaves out the ranges that were already given.
+- Neighboring blocks that aren't located share a line if their "at least" is the same, even if their
+  sums left aren't.
 - A file at `--out` counts as an older signature if it has a valid header and just the size that the
   header gives, even if its sums are damaged. One that's cut short or extended has to be removed by
   hand.
