@@ -27,6 +27,19 @@ pub fn multiply(a: Element, b: Element) -> Element {
   u32(Int(a) * b % prime)
 }
 
+// Multiplies `a` by the inverse of `b`, which is b^(prime - 2), by Fermat's little theorem.
+pub fn divide(a: Element, b: Element) -> Element {
+  require b != 0
+
+  var quotient = a, square = b
+  for bit in 0..31 {
+    if ((prime - 2) >> bit) % 2 == 1 { quotient = multiply(quotient, square) }
+    square = multiply(square, square)
+  }
+
+  quotient
+}
+
 // Returns the generator to the power `n`.
 pub fn point(n: Size) -> Element {
   claim result == exact_point(n) % prime

@@ -4,6 +4,10 @@ test "arithmetic wraps at the prime" {
   expect multiply(prime - 1, prime - 1) == 1
 }
 
+test "division undoes multiplication" (a: Element, b: Element) {
+  if b != 0 { expect divide(multiply(a, b), b) == a }
+}
+
 test "the modulus is prime" {
   for divisor in 2..=Int(prime).isqrt() { expect prime % divisor != 0 }
 }
