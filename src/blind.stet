@@ -35,6 +35,15 @@ pub fn judge(signed: [Element], seen: [Element], ignored: [Position]) -> Verdict
   }
 
   if ignored.size >= signed.size { return :unchecked }
+  if remaining_sums(signed, seen, ignored).all(sum => sum == 0) { :agrees } else { :differs }
+}
+
+// The weighted sums of the changes to the bytes that aren't ignored.
+pub fn remaining_sums(signed: [Element], seen: [Element], ignored: [Position]) -> List<Element> {
+  require seen.size == signed.size, ignored.size <= signed.size
+
+  claim result.size == signed.size - ignored.size
+  claim every j, sum in result { (sum - leftover(signed, seen, ignored, j)) % prime == 0 }
 
   var left = List.filled_by(signed.size, j => field.subtract(seen[j], signed[j]))
   for done, position in ignored {
@@ -46,7 +55,7 @@ pub fn judge(signed: [Element], seen: [Element], ignored: [Position]) -> Verdict
     left = cancel(left, field.point(position))
   }
 
-  if left.all(sum => sum == 0) { :agrees } else { :differs }
+  left
 }
 
 // Spends one sum to remove the influence of the byte that has this point.
