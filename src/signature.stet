@@ -124,6 +124,14 @@ pub fn Builder.add(edit self, piece: Piece) {
   @image = proof_only(@image + piece.bytes)
 }
 
+// The sums of as much of a block as has been added.
+pub fn Builder.block_sums(self, block: Size) -> [Element] {
+  require block < @layout.block_count(@size)
+
+  count = @layout.sums_per_block
+  @sums[block * count..(block + 1) * count]
+}
+
 pub fn Builder.finish(take self) -> Signature {
   claim result.layout == old @layout and result.is_of(old @image)
 
