@@ -3,7 +3,7 @@
 import ./ledger { Ledger }
 import ./ranges { Range }
 import ./repair { Change }
-import ./signature { Builder, Signature }
+import ./signature { Builder, Layout, Signature }
 
 // Neighboring blocks that differ, and in each of which at least so many bytes changed.
 pub data Unlocated { first_block: Size, block_count: Size, at_least: Size }
@@ -61,4 +61,17 @@ fn record_unlocated(edit findings: List<Finding>, block: Size, at_least: Size) {
   } else {
     findings.push(:unlocated(Unlocated { first_block: block, block_count: 1, at_least }))
   }
+}
+
+// The ranges that name just the located bytes.
+pub fn located_ranges(findings: [Finding], layout: Layout) -> List<Range> {
+  var located = List<Range>()
+  for finding in findings {
+    :located(block, changes) = finding else continue
+    for change in changes {
+      ranges.add_byte(edit located, block * layout.block_size + change.position)
+    }
+  }
+
+  located
 }

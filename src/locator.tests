@@ -1,5 +1,5 @@
 import sim
-import ./signature { Layout, Summer }
+import ./signature { Summer }
 
 // Passes the image on in pieces of random sizes.
 fn findings_of(signed: Signature, image: [u8], ignored: [Range]) -> List<Finding> {

@@ -213,7 +213,7 @@ fn check(image: Path?, signature_path: Path, ignored: [Range]) -> Verdict {
   claim if succeeds and not comparison.compare called { result == :differs }
   claim if succeeds {
     every comparison.compare(_, _, _) returned found {
-      result == found.verdict() and io.printed() == report.describe(found).bytes
+      result == found.verdict() and io.printed() == report.describe(found, []).bytes
     }
   }
 
@@ -240,7 +240,7 @@ fn check(image: Path?, signature_path: Path, ignored: [Range]) -> Verdict {
   }
 
   found = comparison.compare(signed, seen, ignored)
-  io.write_stdout(report.describe(found))
+  io.write_stdout(report.describe(found, []))
   found.verdict()
 }
 

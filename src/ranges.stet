@@ -11,6 +11,15 @@ Range is Shown {
   }
 }
 
+// Adds a byte to some ranges, as part of the last if it comes just after that.
+pub fn add_byte(edit ranges: List<Range>, at: Size) {
+  if ranges.last() is some(last) and last.end == at {
+    ranges[ranges.size - 1] = Range { start: last.start, end: at + 1 }
+  } else {
+    ranges.push(Range { start: at, end: at + 1 })
+  }
+}
+
 pub table Invalid | message: Str {
   malformed       | "expected POSITION, FIRST-LAST or FIRST+LENGTH, in decimal or in hex with 0x"
   leading_zero    | "write 0x before a hex number, and no 0 before a decimal one"

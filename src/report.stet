@@ -1,19 +1,24 @@
 // The result of a check, in words: a line for each exclusion, one for each run of blocks with the
-// same result, and the verdict.
+// same result, any lines on where the changes are, and the verdict.
 import ./comparison { Comparison, Run }
 import ./ledger { Exclusion }
+import ./locator { Finding, Unlocated }
 import ./ranges { Range }
+import ./repair { Change }
+import ./signature { Layout }
 
-pub fn describe(found: Comparison) -> Text {
-  // Each exclusion and each run has one line, and there's no other but the verdict.
+pub fn describe(found: Comparison, findings: [Finding]) -> Text {
+  // Each exclusion and each run has one line. Findings only add lines, just before the verdict.
   claim result.bytes
     == found.exclusions.flat_map(exclusion => "{exclusion_line(found, exclusion)}\n".bytes)
       + found.runs.flat_map(run => "{run_line(found, run)}\n".bytes)
+      + location_lines(found.layout, findings).bytes
       + "{verdict_line(found)}\n".bytes
 
   var text = ""
   for exclusion in found.exclusions { text.add("{exclusion_line(found, exclusion)}\n") }
   for run in found.runs { text.add("{run_line(found, run)}\n") }
+  text.add(location_lines(found.layout, findings))
   text.add("{verdict_line(found)}\n")
   text
 }
@@ -82,6 +87,53 @@ fn run_line(found: Comparison, run: Run) -> Text {
   sums_left = "{run.sums_left} of {counted(layout.sums_per_block, "sum")} left"
   in_each = if run.block_count == 1 { "" } else { " in each" }
   "{blocks(run.first_block, end_block - 1)} ({bytes}): {verdict}, {sums_left}{in_each}"
+}
+
+fn location_lines(layout: Layout, findings: [Finding]) -> Text {
+  claim if findings.is_empty() { result == "" }
+
+  var text = ""
+  for finding in findings {
+    match finding {
+      :located(block, changes) => text.add(changed_lines(layout, block, changes))
+      :unlocated(run) => text.add("{unlocated_line(run)}\n")
+    }
+  }
+
+  located = locator.located_ranges(findings, layout)
+  if not located.is_empty() { text.add("{suggestion_line(located)}\n") }
+  text
+}
+
+// There's a line for each run of neighbors.
+fn changed_lines(layout: Layout, block: Size, changes: [Change]) -> Text {
+  var runs = List<Range>()
+  for change in changes {
+    ranges.add_byte(edit runs, block * layout.block_size + change.position)
+  }
+
+  var text = "", done: Size = 0
+  for run in runs {
+    shown = changes[done..done + run.size()]
+    was = shown.map(change => change.was.hex(2)).join(" ")
+    now = shown.map(change => change.now.hex(2)).join(" ")
+    text.add(
+      "changed {run} ({counted(run.size(), "byte")} in block {block}): was {was}, now {now}\n"
+    )
+    done += run.size()
+  }
+
+  text
+}
+
+fn unlocated_line(run: Unlocated) -> Text {
+  place = blocks(run.first_block, run.first_block + run.block_count - 1)
+  in_each = if run.block_count == 1 { "" } else { " in each" }
+  "not located in {place}: at least {counted(run.at_least, "byte")} changed{in_each}"
+}
+
+fn suggestion_line(located: [Range]) -> Text {
+  "to ignore the located bytes, add: --ignore {located.map(range => "{range}").join(",")}"
 }
 
 fn verdict_line(found: Comparison) -> Text {

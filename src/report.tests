@@ -1,4 +1,4 @@
-import ./signature { Layout, Signature }
+import ./signature { Signature }
 
 fn described(original: Str, image: Str, ignored: Str) -> List<Text> {
   layout = Layout { block_size: 4, sums_per_block: 3 }
@@ -8,7 +8,7 @@ fn described(original: Str, image: Str, ignored: Str) -> List<Text> {
     ignored.words().map(word => ranges.parse(word)),
   )
 
-  describe(result).lines().map(line => "{line}")
+  describe(result, []).lines().map(line => "{line}")
 }
 
 test "an image that agrees" {
@@ -45,4 +45,35 @@ test "an image that differs" {
     "blocks 1-2 (0x4-0x9): differ, 3 of 3 sums left in each",
     "DIFFERS: changes found in 2 of 3 blocks, and no sums left in 1",
   ]
+}
+
+fn located(block: Size, positions: [Int]) -> Finding {
+  :located(block, positions.map(position => Change { position, was: u8(position), now: 0xfe }))
+}
+
+test "a run of changes ends with its block, but the suggested range goes on" {
+  findings = [
+    located(0, [0, 2, 3]),
+    located(1, [0]),
+    :unlocated(Unlocated { first_block: 2, block_count: 2, at_least: 3 }),
+    :unlocated(Unlocated { first_block: 4, block_count: 1, at_least: 1 }),
+    located(6, [2]),
+  ]
+
+  expect location_lines(Layout { block_size: 4, sums_per_block: 4 }, findings) == """
+    changed 0x0 (1 byte in block 0): was 00, now fe
+    changed 0x2-0x3 (2 bytes in block 0): was 02 03, now fe fe
+    changed 0x4 (1 byte in block 1): was 00, now fe
+    not located in blocks 2-3: at least 3 bytes changed in each
+    not located in block 4: at least 1 byte changed
+    changed 0x1a (1 byte in block 6): was 02, now fe
+    to ignore the located bytes, add: --ignore 0x0,0x2-0x4,0x1a
+
+    """
+}
+
+test "nothing is suggested if no byte was located" {
+  findings: List<Finding> = [:unlocated(Unlocated { first_block: 0, block_count: 1, at_least: 2 })]
+  expect location_lines(Layout { block_size: 4, sums_per_block: 3 }, findings)
+    == "not located in block 0: at least 2 bytes changed\n"
 }
