@@ -6,6 +6,7 @@ import settings
 import system
 import ./blind { Verdict }
 import ./comparison
+import ./locator { Finding, Locator }
 import ./ranges { Range }
 import ./report
 import ./signature { BlockSize, Builder, Layout, Signature, Summer }
@@ -25,10 +26,11 @@ data SignOptions {
 
 data CheckOptions {
   ignore: List<Text>,  // bytes to disregard, as in 0x1f0,0x100-0x10f,256+16
+  locate: Bool,        // show which bytes changed, and what they were
 }
 
 Command is cli.Cli
-CheckOptions is cli.Cli { ignore as "-i --ignore RANGES" }
+CheckOptions is cli.Cli { ignore as "-i --ignore RANGES", locate as "-l --locate" }
 
 SignOptions is cli.Cli {
   out as "-o --out SIGNATURE", sums as "-s --sums N", block_size as "-b --block-size SIZE"
@@ -62,10 +64,10 @@ fn sign(image: Path?, out: Path, layout: Layout) {
   // The only file that's written is --out, which gets a whole signature in one save.
   claim never uses files except [files.read, io.save]
   claim before io.save(path, file, durable) {
-    path == out and durable and any sum_image(_, _, stop_after) returned signed {
+    path == out and durable and any sum_image(_, _, stop_after, _) returned scan {
       stop_after == system.no_limit
-        and signed.layout == layout
-        and signature_file.spells(file, signed)
+        and scan.summed.layout == layout
+        and signature_file.spells(file, scan.summed)
     }
   }
 
@@ -83,13 +85,13 @@ fn sign(image: Path?, out: Path, layout: Layout) {
   // The signature is that of the named image, which was read without being seen to change.
   claim before open_image(opened) { opened == image }
   claim before io.save(_, file) {
-    any read_image(_, _, _) returned reading { signature_file.spells(file, reading.summed) }
+    any read_image(_, _, _, _) returned reading { signature_file.spells(file, reading.scan.summed) }
   }
 
   refuse_to_destroy(image, out)  // This spares the user a long wait for a refusal.
   reading = read_image(image, layout)
-  if reading.is_stream { refuse_to_destroy_source(reading.summed, out) }
-  encoded = signature_file.encode(reading.summed)
+  if reading.is_stream { refuse_to_destroy_source(reading.scan.summed, out) }
+  encoded = signature_file.encode(reading.scan.summed)
 
   // Reading can take minutes, and another file may have been put there since.
   refuse_to_destroy(image, out)
@@ -186,12 +188,12 @@ fn refuse_to_destroy_source(signed: Signature, out: Path) {
   stat = io.stat(out) else return
   if stat.kind != :file or stat.size != signed.image_size { return }
 
-  if sum_image(io.reader(out), signed.layout) == signed {
+  if sum_image(io.reader(out), signed.layout).summed == signed {
     fail Trouble { message: "--out has the same bytes as the image, so it won't be replaced" }
   }
 }
 
-fn check(image: Path?, signature_path: Path, ignored: [Range]) -> Verdict {
+fn check(image: Path?, signature_path: Path, ignored: [Range], locates: Bool) -> Verdict {
   claim never uses files except [files.read]
   claim before open_image(opened) { opened == image }
 
@@ -204,24 +206,34 @@ fn check(image: Path?, signature_path: Path, ignored: [Range]) -> Verdict {
     named == ignored
       and load_signature(signature_path) returned signed
       and seen.image_size == signed.image_size
-      and any sum_image(_, _, stop_after) returned summed {
-        summed == seen and stop_after >= seen.image_size
+      and any sum_image(_, _, stop_after, _) returned scan {
+        scan.summed == seen and stop_after >= seen.image_size
       }
   }
 
   // Only a comparison can pass an image, and it's the one that's printed.
   claim if succeeds and not comparison.compare called { result == :differs }
   claim if succeeds {
-    every comparison.compare(_, _, _) returned found {
-      result == found.verdict() and io.printed() == report.describe(found, []).bytes
+    every comparison.compare(_, _, _) returned found { result == found.verdict() }
+  }
+
+  claim before report.describe(described, findings) {
+    comparison.compare returned described and any sum_image(_, _, _, _) returned scan {
+      scan.findings == findings and (locates or findings.is_empty())
+    }
+  }
+
+  claim if succeeds {
+    after comparison.compare(_, _, _) returned _ {
+      any report.describe(_, _) returned text { io.printed() == text.bytes }
     }
   }
 
   // Only an image of another size goes without a comparison.
   claim if succeeds and not comparison.compare returned _ {
     any load_signature(path) returned signed {
-      path == signature_path and any sum_image(_, _, stop_after) returned seen {
-        stop_after >= signed.image_size and seen.image_size != signed.image_size
+      path == signature_path and any sum_image(_, _, stop_after, _) returned scan {
+        stop_after >= signed.image_size and scan.summed.image_size != signed.image_size
       }
     }
   }
@@ -233,14 +245,16 @@ fn check(image: Path?, signature_path: Path, ignored: [Range]) -> Verdict {
     }
   }
 
-  seen = read_image(image, signed.layout, stop_after: signed.image_size).summed
+  search = if locates { Search { signed, ignored } } else { none }
+  scan = read_image(image, signed.layout, signed.image_size, search).scan
+  seen = scan.summed
   if seen.image_size != signed.image_size {
     io.write_stdout(report.describe_wrong_size(signed.image_size, seen.image_size))
     return :differs
   }
 
   found = comparison.compare(signed, seen, ignored)
-  io.write_stdout(report.describe(found, []))
+  io.write_stdout(report.describe(found, scan.findings))
   found.verdict()
 }
 
@@ -289,15 +303,26 @@ fn load_signature(path: Path) -> Signature {
   }
 }
 
-// An image's sums, and whether it came from a pipe, a device or another stream.
-data Reading { summed: Signature, is_stream: Bool }
+// What an image's changes are located against.
+data Search { signed: read Signature, ignored: [Range] }
+
+// An image's sums, and what a search found, if there was one.
+data Scan { summed: Signature, findings: List<Finding> }
+
+// A scan, and whether the image came from a pipe, a device or another stream.
+data Reading { scan: Scan, is_stream: Bool }
 
 spec fn is_unchanged(start: io.Stat, now: io.Stat) -> Bool {
   (start.size, start.modified) == (now.size, now.modified)
 }
 
 // Sums an image, and fails if it's a regular file that changes meanwhile.
-fn read_image(image: Path?, layout: Layout, stop_after: Size = system.no_limit) -> Reading {
+fn read_image(
+  image: Path?,
+  layout: Layout,
+  stop_after: Size = system.no_limit,
+  search: Search? = none,
+) -> Reading {
   // A file is looked at before it's read. A regular one is looked at afterward too, as is its name.
   claim before io.stdin() { open_image returned none }
   claim before io.File.reader(_) { io.File.stat returned _ }
@@ -321,19 +346,19 @@ fn read_image(image: Path?, layout: Layout, stop_after: Size = system.no_limit) 
   }
 
   file = open_image(image)
-    else return Reading { summed: sum_image(io.stdin(), layout, stop_after), is_stream: true }
+    else return Reading { scan: sum_image(io.stdin(), layout, stop_after, search), is_stream: true }
 
   // This comes first, because a reader stops at the size that the file had when it was made.
   start = file.stat()
   reader = file.reader()
   is_stream = reader.size() is none
-  summed = sum_image(reader, layout, stop_after) catch e {
+  scan = sum_image(reader, layout, stop_after, search) catch e {
     refuse_if_changed(image, file, start)  // A read fails if the file has shrunk.
     fail e
   }
 
   refuse_if_changed(image, file, start)
-  Reading { summed, is_stream }
+  Reading { scan, is_stream }
 }
 
 // Returns none if it's standard input, and that can only be read as a stream.
@@ -394,17 +419,26 @@ fn sum_image(
   take image: io.Reader,
   layout: Layout,
   stop_after: Size = system.no_limit,
-) -> Signature {
-  claim if succeeds { result.layout == layout }
+  search: Search? = none,
+) -> Scan {
+  claim if succeeds { result.summed.layout == layout }
 
   summer = Summer(layout)
-  (builder, chunks) = cores.fold_stream(
+  ((builder, finder), chunks) = cores.fold_stream(
     Chunks { reader: image, stop_after },
     Chunks.next,
     :in_order,
-    Builder(layout),
-    ((offset, bytes)) => summer.piece(offset, bytes),
-    (edit so_far, take piece) => so_far.add(piece),
+    (Builder(layout), search.map(wanted => Locator(wanted.signed, wanted.ignored))),
+    (take chunk) => {
+      (offset, bytes) = take chunk
+      (summer.piece(offset, bytes), if search is none { [] } else { bytes })
+    },
+    (edit so_far, take summed) => {
+      so_far.0.add(summed.0)
+      if search is some(wanted) and edit so_far.1 is some(finder) {
+        finder.add(wanted.signed, so_far.0, summed.1)
+      }
+    },
   )
 
   // The builder has had each chunk once, and in order.
@@ -414,7 +448,7 @@ fn sum_image(
   // It's the signature of all the chunks, and only an image that's too long is left unfinished.
   holds(proof_only(summed.is_of(chunks.bytes)))
   holds(proof_only(chunks.has_ended or summed.image_size > stop_after))
-  summed
+  Scan { summed, findings: finder?.findings else [] }
 }
 
 // States a claim partway through a function.
@@ -425,8 +459,9 @@ fn holds(fact: ProofOnly<Bool>) {
 fn run(command: Command) -> u8 {
   // A check exits with 0 only if the image agrees, and with 1 only if it differs.
   claim if succeeds and command is :check(image, signature, options) {
-    any check(checked, against, ignored) returned verdict {
+    any check(checked, against, ignored, locates) returned verdict {
       checked == image.path()
+        and locates == options.locate
         and against == signature.path()
         and are_ranges_of(items_of(options.ignore), ignored)
         and (result == 0) == (verdict == :agrees)
@@ -447,7 +482,7 @@ fn run(command: Command) -> u8 {
       0
     }
     :check(image, signature, options) =>
-      exit_code(check(image.path(), signature.path(), chosen_ranges(options)))
+      exit_code(check(image.path(), signature.path(), chosen_ranges(options), options.locate))
   }
 }
 
