@@ -3,14 +3,19 @@
 // A term has a point x and an amount a, and adds a * x^j to the sum at index j. Sums of n terms
 // follow a recurrence of length n, whose polynomial has the terms' points as its roots. It takes 2n
 // sums to determine that recurrence.
+import arrays
 import ./blind { Position }
-import ./field { Element }
+import ./field { Element, prime, radix, reduce }
 import ./sums { max_block_size }
 
 pub data Term { position: Position, amount: Element }
 
 // The coefficients begin with that of the highest power.
 type Polynomial = List<Element> where it.size > 0
+
+const lanes = 64
+const first_points: [Element; lanes] = arrays.filled_by(k => field.multiply(radix, field.point(k)))
+const lanes_step: Element = field.multiply(radix, field.point(lanes))
 
 // Returns the terms in order, if there are no more of them than half the sums, and their positions
 // are all before `end`. There's at most one such answer.
@@ -66,21 +71,46 @@ fn shortest_recurrence(sums: [Element]) -> Polynomial {
   current
 }
 
-// Tries the point of each position before `end`, until it has as many roots as there can be.
-fn root_positions(polynomial: Polynomial, end: Size) -> List<Position> {
+// Tries the point of each position before `end`, until it has as many roots as there can be. This
+// is most of the work, so it tries one position in each lane.
+//
+// Montgomery's reduction divides by the radix. The points have been multiplied by that, and the
+// coefficients haven't, which only scales each value.
+simd fn root_positions(polynomial: Polynomial, end: Size) -> List<Position> {
   require end <= max_block_size
 
-  var positions = List<Position>(), point: Element = 1
-  for position in 0..end {
+  var positions = List<Position>(), points = first_points
+  for start in 0..end by lanes {
     if positions.size == polynomial.size - 1 { break }
 
-    var value: Element = 0
-    for coefficient in polynomial { value = field.add(field.multiply(value, point), coefficient) }
-    if value == 0 { positions.push(position) }
-    point = field.multiply(point, field.generator)
+    var values = [u32(0); lanes]
+    for coefficient in polynomial {
+      for k in 0..lanes {
+        values[k] = reduce(u64(values[k]) * u64(points[k]) + coefficient)
+      }
+    }
+
+    for k in 0..lanes { values[k] = remainder(values[k]) }
+    for k in 0..lanes {
+      points[k] = remainder(reduce(u64(points[k]) * u64(lanes_step)))
+    }
+
+    if not values.has(0) { continue }
+
+    for k in 0..min(lanes, end - start) {
+      if values[k] == 0 { positions.push(start + k) }
+    }
   }
 
   positions
+}
+
+// Vectors can't divide, and a u32 is less than three times the prime.
+inline fn remainder(n: u32) -> Element {
+  claim result == n % prime
+
+  less = if n >= prime { n - prime } else { n }
+  if less >= prime { less - prime } else { less }
 }
 
 // Dividing the polynomial by x - root leaves one that's 0 at every other term's point. So weighing

@@ -19,12 +19,6 @@ const lanes = 16
 const stripe_tiles = 4
 const stripe_size = stripe_tiles * tile_size
 
-// Montgomery's reduction divides by 2^32, so every constant here has been multiplied by that.
-const radix: Element = u32((1 << 32) % prime)
-
-// This times the prime is -1, modulo 2^32.
-const negative_inverse: u32 = prime - 2
-
 // A stripe's bytes, widened for the dot products.
 type Stripe = [i16; stripe_size]
 
@@ -72,7 +66,7 @@ fn fill_lane(edit low: List<Row>, edit high: List<Row>, lane: Size, number: Size
   claim has_same_lanes(low, old low, lane) and has_same_lanes(high, old high, lane)
 
   step = field.point(number)
-  var next = radix
+  var next = field.radix
   for at in 0..tile_size {
     invariant has_weights(low, high, lane, number, at) and next == weight(at, number)
 
@@ -251,7 +245,7 @@ inline fn horner_step(total: u32, step: u32, low: i32, high: i32) -> u32 {
   claim (result * (1 << 32) - (total * step + high * 65_536 + low)) % prime == 0
 
   dot = u64.wrap((Int(high) << 16) + low)
-  reduce(u64(total) * u64(step) +% dot)
+  field.reduce(u64(total) * u64(step) +% dot)
 }
 
 // Here and below, the operators that wrap only keep guards out of the loop. A claim's arithmetic is
@@ -269,14 +263,4 @@ inline fn add_products(edit dots: [i32; lanes], row: Row, a: i32, b: i32) {
   for k in 0..lanes {
     dots[k] = dots[k] +% (i32(row[2 * k]) *% a +% i32(row[2 * k + 1]) *% b)
   }
-}
-
-// Divides by 2^32 in the field.
-inline fn reduce(n: u64) -> u32 {
-  proved require n < (prime << 32) + (1 << 47)
-
-  claim (result * (1 << 32) - n) % prime == 0
-
-  multiple = u32.wrap(n) *% negative_inverse
-  u32.wrap((n +% u64(multiple) * prime) >> 32)
 }

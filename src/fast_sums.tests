@@ -26,9 +26,3 @@ test "the bytes that make a dot product largest, or smallest, don't overflow it"
 
   expect_plain_answer(bytes, 0, lanes)
 }
-
-test "reduce divides by the radix, up to the largest number that it's given" (n: u64) {
-  limit = (u64(prime) << 32) + (1 << 47)
-  input = each(n % limit, limit - 1 - n % 1000)
-  expect field.multiply(reduce(input) % prime, radix) == input % prime
-}

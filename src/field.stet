@@ -66,3 +66,19 @@ pub proof fn congruent_products(a: Int, same_as_a: Int, b: Int, same_as_b: Int) 
 
   claim (a * b - same_as_a * same_as_b) % prime == 0
 }
+
+// Vector code multiplies its constants by 2^32, since Montgomery's reduction divides by that.
+pub const radix: Element = u32((1 << 32) % prime)
+
+// This times the prime is -1, modulo 2^32.
+const negative_inverse: u32 = prime - 2
+
+// Divides by 2^32 in the field.
+pub inline fn reduce(n: u64) -> u32 {
+  proved require n < (prime << 32) + (1 << 47)
+
+  claim (result * (1 << 32) - n) % prime == 0
+
+  multiple = u32.wrap(n) *% negative_inverse
+  u32.wrap((n +% u64(multiple) * prime) >> 32)
+}

@@ -16,3 +16,9 @@ test "the generator's powers don't repeat before they've been through the whole 
   expect point(prime - 1) == 1
   for factor in [2, 3, 5] { expect point((prime - 1) / factor) != 1 }
 }
+
+test "reduce divides by the radix, up to the largest number that it's given" (n: u64) {
+  limit = (u64(prime) << 32) + (1 << 47)
+  input = each(n % limit, limit - 1 - n % 1000)
+  expect multiply(reduce(input) % prime, radix) == input % prime
+}

@@ -12,7 +12,7 @@ const inverse_radix = 943_718_400
 spec fn weight(at: Int, number: Int) -> Int {
   claim 0 <= result < prime
 
-  radix * exact_point(at * number) % prime
+  field.radix * exact_point(at * number) % prime
 }
 
 // Whether a lane has the two halves of the weights for a tile's first `count` bytes.
@@ -133,7 +133,7 @@ proof fn halves_add_up(
 
   spec whole = dot(high, lane, bytes, from, pairs) * 65_536 + dot(low, lane, bytes, from, pairs)
   claim 0 <= whole <= 2 * pairs * 255 * prime
-  claim (whole - radix * window(bytes, from, 2 * pairs, number)) % prime == 0
+  claim (whole - field.radix * window(bytes, from, 2 * pairs, number)) % prime == 0
 
   decreases pairs
 
@@ -156,7 +156,7 @@ spec fn are_totals(totals: [u32; lanes], first_number: Int, bytes: [u8], from: I
 
 proof fn horner(before: Int, tile: Int, after: Int, bytes: [u8], from: Int, number: Int) {
   require number >= 0, is_total(before, bytes, from + tile_size, number)
-  require (tile - radix * window(bytes, from, tile_size, number)) % prime == 0
+  require (tile - field.radix * window(bytes, from, tile_size, number)) % prime == 0
   require (after * (1 << 32) - (before * weight(tile_size, number) + tile)) % prime == 0
 
   claim is_total(after, bytes, from, number)
@@ -167,7 +167,7 @@ proof fn horner(before: Int, tile: Int, after: Int, bytes: [u8], from: Int, numb
   prove tail_sum(bytes, from, number)
     == window(bytes, from, tile_size, number) + rest * exact_point(tile_size * number)
   congruent_products(
-    (after - tail_sum(bytes, from, number)) * radix,
+    (after - tail_sum(bytes, from, number)) * field.radix,
     0,
     inverse_radix,
     inverse_radix,
