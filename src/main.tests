@@ -432,6 +432,7 @@ type ImageSize = Int where 0 <= it <= 20_000
 test "whenever an image is rewritten, the answer is for one whole version, or there's none" (
   other_size: ImageSize,
 ) with scenarios {
+  set_time_limit(120s)
   with_tool(() => {
     command = each("sign fw -o sig -b 4K -s 2", "check fw sig", "check fw sig -l")
     first = List.filled(13_000, u8(1))

@@ -67,7 +67,8 @@ older = subprocess.check_output([PROGRAM, "sign", "-", "-o", "/dev/stdout"], inp
 
 for change in [append, overwrite, shrink]:
     for operand, name in [("image", "image"), ("-", "standard input")]:
-        for arguments in [["sign", operand, "-o", "older.sig"], ["check", operand, "image.sig"]]:
+        check = ["check", operand, "image.sig"]
+        for arguments in [["sign", operand, "-o", "older.sig"], check, [*check, "--locate"]]:
             for _ in range(10):
                 with open("older.sig", "wb") as file:
                     file.write(older)

@@ -36,6 +36,7 @@ expect_text out 'ignored 0xfffc-0x10003 (8 bytes in blocks 0-1): used 8 sums'
 
 # Endless input ends the check, and a report that's lost isn't a success.
 expect_exit 1 "$PROGRAM" check - image.sig < /dev/zero
+expect_exit 1 "$PROGRAM" check - image.sig --locate < /dev/zero
 expect_exit 2 sh -c '"$PROGRAM" check image image.sig > /dev/full'
 
 ln -s image link

@@ -1,0 +1,100 @@
+#!/usr/bin/env python3
+"""Locates changes in large images, and compares the report with one made from the bytes themselves.
+
+With --timed, which needs an optimized build, 64 MiB has to be located in under 10 seconds.
+"""
+import os
+import random
+import subprocess
+import sys
+
+PROGRAM = os.environ["PROGRAM"]
+BLOCK = 65536
+BLOCK_COUNT, TIME_LIMIT = (1024, 10) if sys.argv[1:] == ["--timed"] else (64, None)
+rng = random.Random(1)
+
+
+def sign(original, *options):
+    subprocess.run([PROGRAM, "sign", "-", "-o", "sig", *options], input=original, check=True)
+
+
+def check(image, *options):
+    """Pipes the image in, and returns the exit code and the report's lines."""
+    command = [PROGRAM, "check", "-", "sig", *options]
+    done = subprocess.run(command, input=image, capture_output=True, timeout=TIME_LIMIT)
+    return done.returncode, done.stdout.decode().splitlines()
+
+
+def new_lines(image, *options):
+    """Returns what --locate adds before the verdict, having checked that the rest is the same."""
+    code, plain = check(image, *options)
+    located_code, lines = check(image, "--locate", *options)
+    assert (located_code, lines[: len(plain) - 1], lines[-1]) == (code, plain[:-1], plain[-1])
+    return lines[len(plain) - 1 : -1]
+
+
+def changed(original, places):
+    image = bytearray(original)
+    for at in places:
+        image[at] ^= rng.randrange(1, 256)
+    return image
+
+
+def runs(places, block_size):
+    found = []
+    for at in sorted(places):
+        if found and found[-1][1] == at and at % block_size != 0:
+            found[-1][1] += 1
+        else:
+            found.append([at, at + 1])
+    return found
+
+
+def spelled(start, end):
+    return hex(start) if end == start + 1 else f"{hex(start)}-{hex(end - 1)}"
+
+
+def expect_located(original, places, block_size):
+    image = changed(original, places)
+    expected = []
+    for start, end in runs(places, block_size):
+        size = "1 byte" if end == start + 1 else f"{end - start} bytes"
+        expected.append(
+            f"changed {spelled(start, end)} ({size} in block {start // block_size}): "
+            f"was {original[start:end].hex(' ')}, now {image[start:end].hex(' ')}"
+        )
+    ranges = [spelled(start, end) for start, end in runs(places, len(image))]
+    assert new_lines(image) == expected + ["to ignore the located bytes, add: --ignore " + ",".join(ranges)]
+
+    # Linux limits one argument to 128K.
+    options = ["--ignore=" + ",".join(ranges[i : i + 1000]) for i in range(0, len(ranges), 1000)]
+    assert check(image, *options)[0] == 0
+
+
+def in_every_block(size, count):
+    """Chooses each block's first and last bytes, and others to make up the count."""
+    return [
+        start + at
+        for start in range(0, size, BLOCK)
+        for at in [0, BLOCK - 1, *rng.sample(range(1, BLOCK - 1), count - 2)]
+    ]
+
+
+# Every block differs, by as many bytes as can be located, by one more, and by nearly all.
+original = rng.randbytes(BLOCK_COUNT * BLOCK)
+sign(original)
+expect_located(original, in_every_block(len(original), 32), BLOCK)
+for image in [changed(original, in_every_block(len(original), 33)), bytes(len(original))]:
+    assert new_lines(image) == [f"not located in blocks 0-{BLOCK_COUNT - 1}: at least 33 bytes changed in each"]
+
+# The largest block, and a short one after it.
+original = bytes((128 << 20) + 100)
+sign(original, "--block-size", "128M", "--sums", "8")
+expect_located(original, [0, 1 << 26, (128 << 20) - 2, (128 << 20) - 1, 128 << 20], 128 << 20)
+
+# Many sums, and small blocks that don't line up with the pieces that are read.
+original = rng.randbytes(300_000)
+sign(original, "--block-size", "512K", "--sums", "4001")
+expect_located(original, rng.sample(range(len(original)), 2000), 512 << 10)
+sign(original, "--block-size", "7", "--sums", "2")
+expect_located(original, range(6, len(original), 8), 7)
