@@ -217,15 +217,11 @@ fn check(image: Path?, signature_path: Path, ignored: [Range], locates: Bool) ->
     every comparison.compare(_, _, _) returned found { result == found.verdict() }
   }
 
-  claim before report.describe(described, findings) {
-    comparison.compare returned described and any sum_image(_, _, _, _) returned scan {
-      scan.findings == findings and (locates or findings.is_empty())
-    }
-  }
-
   claim if succeeds {
-    after comparison.compare(_, _, _) returned _ {
-      any report.describe(_, _) returned text { io.printed() == text.bytes }
+    any read_image(_, _, _, search) returned reading {
+      (search is not none) == locates and every comparison.compare(_, _, _) returned found {
+        io.printed() == report.describe(found, reading.scan.findings).bytes
+      }
     }
   }
 
@@ -422,6 +418,7 @@ fn sum_image(
   search: Search? = none,
 ) -> Scan {
   claim if succeeds { result.summed.layout == layout }
+  claim if succeeds and search is none { result.findings.is_empty() }
 
   summer = Summer(layout)
   ((builder, finder), chunks) = cores.fold_stream(
