@@ -13,6 +13,13 @@ import ./sums { are_sums_of, exact_sum, max_block_size }
 // Where a byte is, counted from the start of its block.
 pub type Position = Int where 0 <= it < max_block_size
 
+// Whether these are in order, with no repeats, and all before `end`.
+pub spec fn are_rising(positions: [Position], end: Int) -> Bool {
+  every k, position in positions {
+    position < end and every i in 0..k { positions[i] < position }
+  }
+}
+
 pub type Verdict = agrees | differs | unchecked
 
 // What's left of the difference between two lists of sums, once the ignored bytes are canceled.
@@ -24,15 +31,16 @@ spec fn leftover(signed: [Element], seen: [Element], ignored: [Position], j: Int
   leftover(signed, seen, earlier, j + 1) - exact_point(last) * leftover(signed, seen, earlier, j)
 }
 
+// Whether nothing is left of the difference, in the sums that remain.
+pub spec fn sums_agree(signed: [Element], seen: [Element], ignored: [Position]) -> Bool {
+  every j in 0..signed.size - ignored.size { leftover(signed, seen, ignored, j) % prime == 0 }
+}
+
 pub fn judge(signed: [Element], seen: [Element], ignored: [Position]) -> Verdict {
   require seen.size == signed.size
 
   claim (result == :unchecked) == (ignored.size >= signed.size)
-  claim if ignored.size < signed.size {
-    (result == :agrees) == every j in 0..signed.size - ignored.size {
-      leftover(signed, seen, ignored, j) % prime == 0
-    }
-  }
+  claim if ignored.size < signed.size { (result == :agrees) == sums_agree(signed, seen, ignored) }
 
   if ignored.size >= signed.size { return :unchecked }
   if remaining_sums(signed, seen, ignored).all(sum => sum == 0) { :agrees } else { :differs }

@@ -4,7 +4,7 @@
 // follow a recurrence of length n, whose polynomial has the terms' points as its roots. It takes 2n
 // sums to determine that recurrence.
 import arrays
-import ./blind { Position }
+import ./blind { Position, are_rising }
 import ./field { Element, prime, radix, reduce }
 import ./sums { max_block_size }
 
@@ -21,6 +21,10 @@ const lanes_step: Element = field.multiply(radix, field.point(lanes))
 // are all before `end`. There's at most one such answer.
 pub fn decode(sums: [Element], end: Size) -> List<Term>? {
   require end <= max_block_size
+
+  claim if result is some(terms) {
+    terms.size <= sums.size / 2 and are_rising(terms.map(term => term.position), end)
+  }
 
   recurrence = shortest_recurrence(sums)
   count = recurrence.size - 1
@@ -79,8 +83,12 @@ fn shortest_recurrence(sums: [Element]) -> Polynomial {
 simd fn root_positions(polynomial: Polynomial, end: Size) -> List<Position> {
   require end <= max_block_size
 
+  claim are_rising(result, end)
+
   var positions = List<Position>(), points = first_points
   for start in 0..end by lanes {
+    invariant are_rising(positions, min(start, end))
+
     if positions.size == polynomial.size - 1 { break }
 
     var values = [u32(0); lanes]
@@ -98,6 +106,8 @@ simd fn root_positions(polynomial: Polynomial, end: Size) -> List<Position> {
     if not values.has(0) { continue }
 
     for k in 0..min(lanes, end - start) {
+      invariant are_rising(positions, start + k)
+
       if values[k] == 0 { positions.push(start + k) }
     }
   }

@@ -23,6 +23,32 @@ pub spec fn are_sums_of(sums: [Element], bytes: [u8], start: Int) -> Bool {
   every j, sum in sums { sum == exact_sum(bytes, start, j + 1) % prime }
 }
 
+pub spec fn sums_of(block: [u8], count: Int) -> [Element] {
+  require count >= 0
+
+  claim result.size == count and are_sums_of(result, block, 0)
+  decreases count
+
+  if count == 0 { return [] }
+  sums_of(block, count - 1) + [Element(exact_sum(block, 0, count) % prime)]
+}
+
+pub proof fn changing_a_byte(bytes: [u8], at: Int, value: u8, number: Int) {
+  require 0 <= at < bytes.size
+
+  claim exact_sum(bytes.with_item_at(at, value), 0, number)
+    == exact_sum(bytes, 0, number) + (value - bytes[at]) * exact_point(at * number)
+  decreases bytes.size
+
+  last = bytes.size - 1
+  if at < last {
+    changing_a_byte(bytes[..last], at, value, number)
+    prove bytes.with_item_at(at, value)[..last] == bytes[..last].with_item_at(at, value)
+  } else {
+    prove bytes.with_item_at(at, value)[..last] == bytes[..last]
+  }
+}
+
 // Returns what some bytes add to each of a block's sums, if they begin at `start` in that block.
 pub fn plain_sums(bytes: [u8], start: Size, count: Count) -> List<Element> {
   require start + bytes.size <= max_block_size
