@@ -4,7 +4,7 @@
 // point x, then its change c adds c * x^j to sum j. So in sum[j + 1] - x * sum[j] that change is
 // gone, whatever it was, and a change at any other point y is just scaled by y - x, which isn't 0.
 // The result is a list of weighted sums again, with one sum fewer.
-part proofs/blind
+part proofs/blind, proofs/ignoring
 
 import ./field { Element, congruent_products, exact_point, prime }
 import ./proofs/points

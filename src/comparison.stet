@@ -2,6 +2,7 @@
 part proofs/comparison
 
 import ./blind { Position, Verdict }
+import ./field { Element }
 import ./ledger { Exclusion, Ledger, are_accounts_of, is_named, named_bytes }
 import ./ranges { Range }
 import ./signature { Layout, Signature }
@@ -62,6 +63,21 @@ pub spec fn is_right(verdict: Verdict, changes: Int, left: Int) -> Bool {
     and (if 1 <= changes <= left { verdict == :differs })
 }
 
+// A block's verdict, which depends only on its sums, and on which of its bytes are named.
+pub spec fn verdict_on(
+  signed: Signature,
+  seen: [Element],
+  ignored: [Range],
+  block: Int,
+) -> Verdict {
+  require 0 <= block < signed.layout.block_count(signed.image_size)
+
+  layout = signed.layout
+  named = ledger.named_positions(ignored, block * layout.block_size, layout.block_size)
+  if named.size >= layout.sums_per_block { return :unchecked }
+  if blind.sums_agree(signed.block_sums(block), seen, named) { :agrees } else { :differs }
+}
+
 // Whether a block's result is right, whichever two images have these signatures.
 pub spec fn keeps_promises(
   signed: Signature,
@@ -73,13 +89,17 @@ pub spec fn keeps_promises(
 ) -> Bool {
   opaque
 
-  left == ledger.sums_left(ignored, signed.layout, block) and every original: List<u8> {
-    every image: List<u8> {
-      if signed.is_of(original) and seen.is_of(image) {
-        is_right(verdict, changes_in_block(original, image, ignored, signed.layout, block), left)
+  0 <= block < signed.layout.block_count(signed.image_size)
+    and block < seen.layout.block_count(seen.image_size)
+    and verdict == verdict_on(signed, seen.block_sums(block), ignored, block)
+    and left == ledger.sums_left(ignored, signed.layout, block)
+    and every original: List<u8> {
+      every image: List<u8> {
+        if signed.is_of(original) and seen.is_of(image) {
+          is_right(verdict, changes_in_block(original, image, ignored, signed.layout, block), left)
+        }
       }
     }
-  }
 }
 
 // Whether each block is in one run, which has the right result for it.

@@ -1,9 +1,10 @@
 // Turns the user's ranges into each block's positions, and accounts for the sums that they use up.
 part proofs/ledger
 
-import ./blind { Position }
+import ./blind { Position, are_rising }
 import ./ranges { Range }
 import ./signature { Layout }
+import ./sums { max_block_size }
 
 pub data Exclusion {
   range: Range,
@@ -24,6 +25,19 @@ pub spec fn named_bytes(ranges: [Range], from: Int, end: Int) -> Int {
 
   if end <= from { return 0 }
   named_bytes(ranges, from, end - 1) + if is_named(ranges, end - 1) { 1 } else { 0 }
+}
+
+// Where the named bytes are, among `count` bytes that begin at `start`.
+pub spec fn named_positions(ranges: [Range], start: Int, count: Int) -> [Position] {
+  require 0 <= count <= max_block_size
+
+  claim result.size == named_bytes(ranges, start, start + count) and are_rising(result, count)
+  claim every at in 0..count { result.has(at) == is_named(ranges, start + at) }
+  decreases count
+
+  if count == 0 { return [] }
+  earlier = named_positions(ranges, start, count - 1)
+  if is_named(ranges, start + count - 1) { earlier + [Position(count - 1)] } else { earlier }
 }
 
 // Each named byte costs a sum in its own block, until they run out.

@@ -57,6 +57,17 @@ proof fn block_keeps_promises(
 
   claim keeps_promises(signed, seen, ignored, block, verdict, left)
 
+  if left > 0 {
+    named = ledger.named_positions(ignored, start, layout.block_size)
+    blind.agreement_ignores_order(
+      signed.block_sums(block),
+      seen.block_sums(block),
+      positions,
+      named,
+    )
+  }
+
+  prove verdict == verdict_on(signed, seen.block_sums(block), ignored, block)
   prove every original: List<u8> {
     every image: List<u8> {
       if left > 0 and signed.is_of(original) and seen.is_of(image) {

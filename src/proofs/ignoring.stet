@@ -1,0 +1,72 @@
+// How what's left of the sums depends on the list of ignored positions.
+part of blind
+
+proof fn canceling_later_is_the_same(
+  signed: [Element],
+  seen: [Element],
+  ignored: [Position],
+  index: Int,
+  j: Int,
+) {
+  require 0 <= index < ignored.size
+
+  spec others = ignored.without(index)
+  claim leftover(signed, seen, ignored, j)
+    == leftover(signed, seen, others, j + 1)
+      - exact_point(ignored[index]) * leftover(signed, seen, others, j)
+
+  decreases ignored.size
+
+  earlier = ignored[..ignored.size - 1]
+  if index < earlier.size {
+    canceling_later_is_the_same(signed, seen, earlier, index, j)
+    canceling_later_is_the_same(signed, seen, earlier, index, j + 1)
+    prove others[..others.size - 1] == earlier.without(index)
+  } else {
+    prove others == earlier
+  }
+}
+
+// Whether `given` has each of the positions once, and nothing else.
+pub spec fn is_reordering(given: [Position], positions: [Position]) -> Bool {
+  given.size == positions.size and every k, position in positions {
+    given.has(position) and every i in 0..k { positions[i] != position }
+  }
+}
+
+proof fn leftover_ignores_order(
+  signed: [Element],
+  seen: [Element],
+  given: [Position],
+  positions: [Position],
+  j: Int,
+) {
+  require is_reordering(given, positions)
+
+  claim leftover(signed, seen, given, j) == leftover(signed, seen, positions, j)
+  decreases positions.size
+
+  if positions.last() is some(last) and given.find(last) is some(index) {
+    earlier = positions[..positions.size - 1]
+    canceling_later_is_the_same(signed, seen, given, index, j)
+    leftover_ignores_order(signed, seen, given.without(index), earlier, j)
+    leftover_ignores_order(signed, seen, given.without(index), earlier, j + 1)
+  }
+}
+
+pub proof fn agreement_ignores_order(
+  signed: [Element],
+  seen: [Element],
+  given: [Position],
+  positions: [Position],
+) {
+  require is_reordering(given, positions)
+
+  claim sums_agree(signed, seen, given) == sums_agree(signed, seen, positions)
+
+  prove every j in 0..signed.size {
+    leftover(signed, seen, given, j) == leftover(signed, seen, positions, j)
+  } by {
+    leftover_ignores_order(signed, seen, given, positions, j)
+  }
+}
