@@ -1,65 +1,234 @@
 // Locates the changed bytes of each block that differs, as an image streams past. That needs the
 // block's bytes as well as its sums, so it holds on to one block at a time.
-import ./ledger { Ledger }
+part proofs/locator
+
+import ./blind { Position }
+import ./comparison { verdict_on }
+import ./field { Element }
+import ./ledger { Ledger, is_named, named_positions }
 import ./ranges { Range }
 import ./repair { Change }
 import ./signature { Builder, Layout, Signature }
+import ./sums { sums_of }
 
 // Neighboring blocks that differ, and in each of which at least so many bytes changed.
 pub data Unlocated { first_block: Size, block_count: Size, at_least: Size }
 
 pub type Finding = located(block: Size, changes: List<Change>) | unlocated(Unlocated)
 
-// `held` is the start of the ledger's next block. The findings are in the order of the image.
-pub type Locator {
-  pub readonly findings: List<Finding> = [],
-  accounts: Ledger,
-  held: List<u8> = [],
+pub spec fn Finding.first_block(self) -> Int {
+  match self {
+    :located(block, _) => block
+    :unlocated(run) => run.first_block
+  }
 }
 
-pub fn Locator.new(signed: Signature, ignored: [Range]) -> Locator {
-  Locator { accounts: Ledger(signed.layout, ignored) }
+pub spec fn Finding.end(self) -> Int {
+  match self {
+    :located(block, _) => block + 1
+    :unlocated(run) => run.first_block + run.block_count
+  }
+}
+
+// Whether a check says that a block with these bytes differs.
+pub spec fn differs(signed: Signature, ignored: [Range], block: Int, bytes: [u8]) -> Bool {
+  opaque
+
+  0 <= block < signed.layout.block_count(signed.image_size)
+    and verdict_on(signed, sums_of(bytes, signed.layout.sums_per_block), ignored, block) == :differs
+}
+
+// Whether a finding is right about one of its blocks, which has these bytes.
+pub spec fn Finding.fits(
+  self,
+  signed: Signature,
+  ignored: [Range],
+  block: Int,
+  bytes: [u8],
+) -> Bool {
+  opaque
+
+  layout = signed.layout
+  named = named_positions(ignored, block * layout.block_size, layout.block_size)
+  0 <= block < layout.block_count(signed.image_size) and match self {
+    :located(_, changes) => repair.is_repair(changes, signed.block_sums(block), named, bytes)
+    :unlocated(run) => run.at_least == ledger.sums_left(ignored, layout, block) / 2 + 1
+  }
+}
+
+// Whether the findings are in order, and are those of just the first `count` blocks that differ.
+pub spec fn are_findings_of(
+  findings: [Finding],
+  signed: Signature,
+  ignored: [Range],
+  image: [u8],
+  count: Int,
+) -> Bool {
+  opaque
+
+  (every k, finding in findings {
+    finding.first_block() < finding.end() <= count
+      and every i in 0..k { findings[i].end() <= finding.first_block() }
+  })
+    and (every finding in findings {
+      every block in finding.first_block()..finding.end() {
+        finding.fits(signed, ignored, block, signed.layout.block_of(image, block))
+      }
+    })
+    and every block in 0..count {
+      differs(signed, ignored, block, signed.layout.block_of(image, block))
+        == any finding in findings { finding.first_block() <= block < finding.end() }
+    }
+}
+
+// `finished` is the blocks before the ledger's next one, and `held` is the start of that.
+pub type Locator {
+  pub readonly signed: Frozen<Signature>,
+  pub readonly ignored: ProofOnly<List<Range>>,
+  findings: List<Finding> = [],
+  accounts: Ledger,
+  finished: ProofOnly<List<u8>> = proof_only([]),
+  held: List<u8> = [],
+}
+  claim @accounts.layout == @signed.layout and is_permutation(@accounts.ranges, @ignored)
+  claim @accounts.block <= @signed.layout.block_count(@signed.image_size)
+  claim @finished.size == min(@accounts.block * @signed.layout.block_size, @signed.image_size)
+  claim are_findings_of(@findings, @signed, @ignored, @finished, @accounts.block)
+
+// Whether it has been given these bytes. It gives up on an image that's too long.
+pub spec fn Locator.has_seen(self, image: [u8]) -> Bool {
+  image.size > @signed.image_size
+    or (@finished + @held == image and (@held.is_empty() or @held.size < @next_block_size()))
+}
+
+spec fn Locator.next_block_size(self) -> Int {
+  min(@signed.layout.block_size, @signed.image_size - @finished.size)
+}
+
+pub fn Locator.new(signed: Frozen<Signature>, ignored: [Range]) -> Locator {
+  claim result.signed == signed and result.ignored == ignored and result.has_seen([])
+
+  Locator { signed, ignored: proof_only(ignored), accounts: Ledger(signed.layout, ignored) }
 }
 
 // Takes the image's next bytes, which `seen` has just been given too.
-pub fn Locator.add(edit self, signed: Signature, seen: Builder, bytes: [u8]) {
-  block_size = signed.layout.block_size
-  var rest = bytes
-  while not rest.is_empty() {
-    start = @accounts.block * block_size
-    if start >= signed.image_size { return }  // An image that's too long gets no findings.
+pub fn Locator.add(edit self, seen: Builder, bytes: [u8]) {
+  spec start = seen.image.size - bytes.size
 
-    missing = min(block_size, signed.image_size - start) - @held.size
-    taken = min(missing, rest.size)
-    @held.extend(rest[..taken])
-    rest = rest[taken..]
-    if taken == missing { @finish_block(signed, seen) }
+  proved require seen.layout == @signed.layout
+  proved require start >= 0 and seen.image[start..] == bytes and @has_seen(seen.image[..start])
+
+  claim @signed == old @signed and @ignored == old @ignored and @has_seen(seen.image)
+
+  if seen.size > @signed.image_size { return }
+
+  block_size = @signed.layout.block_size
+  var done: Size = 0
+  while done < bytes.size {
+    invariant @signed == old @signed and @ignored == old @ignored
+    invariant done <= bytes.size and @has_seen(seen.image[..start + done])
+    decreases bytes.size - done
+
+    missing = min(block_size, @signed.image_size - @accounts.block * block_size) - @held.size
+    taken = min(missing, bytes.size - done)
+    @held.extend(bytes[done..done + taken])
+    done += taken
+    if taken == missing { @finish_block(seen) }
   }
 }
 
-fn Locator.finish_block(edit self, signed: Signature, seen: Builder) {
-  block = @accounts.block
-  ignored = @accounts.spend_sums()
-  signed_sums = signed.block_sums(block)
-  seen_sums = seen.block_sums(block)
-  sums_left = signed_sums.size - ignored.size
-  if sums_left > 0 and seen_sums != signed_sums {
-    match take repair.find(signed_sums, seen_sums, ignored, @held) {
-      some(changes) => if not changes.is_empty() { @findings.push(:located(block, changes)) }
-      none => record_unlocated(edit @findings, block, sums_left / 2 + 1)
+pub fn Locator.finish(take self) -> List<Finding> {
+  claim every image: List<u8> {
+    if (old self).has_seen(image) and image.size == (old @signed).image_size {
+      are_findings_of(
+        result,
+        old @signed,
+        old @ignored,
+        image,
+        (old @signed).layout.block_count(image.size),
+      )
     }
   }
 
+  take @findings
+}
+
+fn Locator.finish_block(edit self, seen: Builder) {
+  proved require seen.layout == @signed.layout
+  proved require @held.size == @next_block_size() > 0
+  proved require @held == @signed.layout.block_of(seen.image, @accounts.block)
+
+  claim @signed == old @signed and @ignored == old @ignored
+  claim @finished == old @finished + old @held and @held.is_empty()
+
+  block = @accounts.block
+  positions = @accounts.spend_sums()
+  proof positions_are_named(positions, @accounts.ranges, @ignored, @signed.layout, block)
+  finding = examine(@signed, @ignored, block, positions, seen.block_sums(block), @held)
+  spec earlier = @findings
+  if finding is some(found) { record(edit @findings, found) }
+  proof one_more_block(earlier, finding, @findings, @signed, @ignored, @finished, @held, block)
+  @finished = proof_only(@finished + @held)
   @held.clear()
 }
 
-fn record_unlocated(edit findings: List<Finding>, block: Size, at_least: Size) {
-  if findings.last() is some(:unlocated(run))
-      and run.first_block + run.block_count == block
-      and run.at_least == at_least {
-    findings[findings.size - 1] = :unlocated(Unlocated { ..run, block_count: run.block_count + 1 })
+// Returns a finding for one block, if it differs.
+fn examine(
+  signed: Signature,
+  ignored: ProofOnly<List<Range>>,
+  block: Size,
+  positions: [Position],
+  seen_sums: [Element],
+  bytes: [u8],
+) -> Finding? {
+  proved require block < signed.layout.block_count(signed.image_size)
+  proved require are_named(positions, ignored, signed.layout, block)
+  proved require seen_sums == sums_of(bytes, signed.layout.sums_per_block)
+
+  claim (result is not none) == differs(signed, ignored, block, bytes)
+  claim if result is some(finding) {
+    finding.first_block() == block
+      and finding.end() == block + 1
+      and finding.fits(signed, ignored, block, bytes)
+  }
+
+  signed_sums = signed.block_sums(block)
+  spec named = named_positions(ignored, block * signed.layout.block_size, signed.layout.block_size)
+  prove if positions.size < signed_sums.size {
+    blind.sums_agree(signed_sums, seen_sums, positions)
+      == blind.sums_agree(signed_sums, seen_sums, named)
+  } by {
+    blind.agreement_ignores_order(signed_sums, seen_sums, positions, named)
+  }
+
+  if blind.judge(signed_sums, seen_sums, positions) != :differs { return none }
+
+  changes = repair.find(signed_sums, seen_sums, positions, bytes) else {
+    at_least = (signed_sums.size - positions.size) / 2 + 1
+    return :unlocated(Unlocated { first_block: block, block_count: 1, at_least })
+  }
+
+  proof blind.agreement_ignores_order(
+    signed_sums,
+    sums_of(repair.restored(bytes, changes), signed_sums.size),
+    positions,
+    named,
+  )
+  :located(block, changes)
+}
+
+// Neighboring blocks that aren't located share a finding, if they have the same number.
+fn record(edit findings: List<Finding>, take finding: Finding) {
+  claim is_recorded(old findings, finding, findings)
+
+  if finding is :unlocated(next)
+      and findings.last() is some(:unlocated(run))
+      and run.first_block + run.block_count == next.first_block
+      and run.at_least == next.at_least {
+    findings[findings.size - 1] =
+      :unlocated(Unlocated { ..run, block_count: run.block_count + next.block_count })
   } else {
-    findings.push(:unlocated(Unlocated { first_block: block, block_count: 1, at_least }))
+    findings.push(finding)
   }
 }
 

@@ -4,15 +4,15 @@ import ./signature { Summer }
 // Passes the image on in pieces of random sizes.
 fn findings_of(signed: Signature, image: [u8], ignored: [Range]) -> List<Finding> {
   summer = Summer(signed.layout)
-  var seen = Builder(signed.layout), locator = Locator(signed, ignored), done: Size = 0
+  var seen = Builder(signed.layout), locator = Locator(Frozen.of(signed), ignored), done: Size = 0
   while done < image.size {
     bytes = image[done..min(done + Sim.below(sim.one_of([3, 20, 100])), image.size)]
     seen.add(summer.piece(done, bytes))
-    locator.add(signed, seen, bytes)
+    locator.add(seen, bytes)
     done += bytes.size
   }
 
-  locator.findings
+  locator.finish()
 }
 
 fn unlocated(first_block: Size, block_count: Size, at_least: Size) -> Finding {
@@ -34,9 +34,9 @@ test "blocks that aren't located are joined only if they're neighbors with the s
 test "bytes past the signed size aren't held" {
   signed = Signature.of(Layout { block_size: 4, sums_per_block: 2 }, each("", "1234", "123456"))
   image = "123456789".repeat(9)
-  var seen = Builder(signed.layout), locator = Locator(signed, [])
+  var seen = Builder(signed.layout), locator = Locator(Frozen.of(signed), [])
   seen.add(Summer(signed.layout).piece(0, image))
-  locator.add(signed, seen, image)
+  locator.add(seen, image)
   expect locator.held.is_empty()
 }
 

@@ -9,7 +9,7 @@ import ./comparison
 import ./locator { Finding, Locator }
 import ./ranges { Range }
 import ./report
-import ./signature { BlockSize, Builder, Layout, Signature, Summer }
+import ./signature { BlockSize, Builder, Layout, Piece, Signature, Summer }
 import ./signature_file
 import ./sums
 
@@ -211,6 +211,13 @@ fn check(image: Path?, signature_path: Path, ignored: [Range], locates: Bool) ->
       }
   }
 
+  // Changes are located against that signature too, and with those ranges.
+  claim before sum_image(_, _, _, finder) {
+    if finder is some(given) {
+      given.ignored == ignored and any load_signature(_) returned signed { given.signed == signed }
+    }
+  }
+
   // Only a comparison can pass an image, and it's the one that's printed.
   claim if succeeds and not comparison.compare called { result == :differs }
   claim if succeeds {
@@ -218,8 +225,8 @@ fn check(image: Path?, signature_path: Path, ignored: [Range], locates: Bool) ->
   }
 
   claim if succeeds {
-    any read_image(_, _, _, search) returned reading {
-      (search is not none) == locates and every comparison.compare(_, _, _) returned found {
+    any read_image(_, _, _, finder) returned reading {
+      (finder is not none) == locates and every comparison.compare(_, _, _) returned found {
         io.printed() == report.describe(found, reading.scan.findings).bytes
       }
     }
@@ -234,15 +241,15 @@ fn check(image: Path?, signature_path: Path, ignored: [Range], locates: Bool) ->
     }
   }
 
-  signed = load_signature(signature_path)
+  signed = Frozen.of(load_signature(signature_path))
   if ignored.first_where(range => range.end > signed.image_size) is some(range) {
     fail Trouble {
       message: "--ignore {range}: the signed image's size is only {signed.image_size}",
     }
   }
 
-  search = if locates { Search { signed, ignored } } else { none }
-  scan = read_image(image, signed.layout, signed.image_size, search).scan
+  finder = if locates { Locator(signed, ignored) } else { none }
+  scan = read_image(image, signed.layout, signed.image_size, finder).scan
   seen = scan.summed
   if seen.image_size != signed.image_size {
     io.write_stdout(report.describe_wrong_size(signed.image_size, seen.image_size))
@@ -299,10 +306,7 @@ fn load_signature(path: Path) -> Signature {
   }
 }
 
-// What an image's changes are located against.
-data Search { signed: read Signature, ignored: [Range] }
-
-// An image's sums, and what a search found, if there was one.
+// An image's sums, and what a locator found in it, if there was one.
 data Scan { summed: Signature, findings: List<Finding> }
 
 // A scan, and whether the image came from a pipe, a device or another stream.
@@ -317,8 +321,10 @@ fn read_image(
   image: Path?,
   layout: Layout,
   stop_after: Size = system.no_limit,
-  search: Search? = none,
+  take finder: Locator? = none,
 ) -> Reading {
+  proved require if finder is some(fresh) { fresh.signed.layout == layout and fresh.has_seen([]) }
+
   // A file is looked at before it's read. A regular one is looked at afterward too, as is its name.
   claim before io.stdin() { open_image returned none }
   claim before io.File.reader(_) { io.File.stat returned _ }
@@ -342,13 +348,13 @@ fn read_image(
   }
 
   file = open_image(image)
-    else return Reading { scan: sum_image(io.stdin(), layout, stop_after, search), is_stream: true }
+    else return Reading { scan: sum_image(io.stdin(), layout, stop_after, finder), is_stream: true }
 
   // This comes first, because a reader stops at the size that the file had when it was made.
   start = file.stat()
   reader = file.reader()
   is_stream = reader.size() is none
-  scan = sum_image(reader, layout, stop_after, search) catch e {
+  scan = sum_image(reader, layout, stop_after, finder) catch e {
     refuse_if_changed(image, file, start)  // A read fails if the file has shrunk.
     fail e
   }
@@ -411,32 +417,63 @@ fn Chunks.next(edit self) -> (Size, List<u8>)? {
   (start, bytes)
 }
 
+// What has been made of an image's bytes so far. `given` is the locator as it began.
+type Progress { builder: Builder, finder: Locator?, given: ProofOnly<Locator?> }
+  claim is_following(@finder, @given, @builder)
+
+spec fn is_following(finder: Locator?, given: Locator?, builder: Builder) -> Bool {
+  opaque
+
+  first = given else return finder is none
+  finder is some(latest)
+    and latest.signed == first.signed
+    and latest.ignored == first.ignored
+    and latest.signed.layout == builder.layout
+    and latest.has_seen(builder.image)
+}
+
+// A chunk's sums, and its bytes too if a locator needs them.
+type Summed { piece: Piece, bytes: List<u8>? }
+  claim if @bytes is some(bytes) { bytes == @piece.bytes }
+
+fn Progress.add(edit self, next: Summed) {
+  claim identical(@given, old @given)
+  claim @builder.layout == old @builder.layout
+    and @builder.image == old @builder.image + next.piece.bytes
+
+  @builder.add(next.piece)
+  if edit @finder is some(finder) {
+    finder.add(@builder, next.bytes else panic("the bytes were kept"))
+  }
+}
+
 fn sum_image(
   take image: io.Reader,
   layout: Layout,
   stop_after: Size = system.no_limit,
-  search: Search? = none,
+  take finder: Locator? = none,
 ) -> Scan {
+  proved require if finder is some(fresh) { fresh.signed.layout == layout and fresh.has_seen([]) }
+
   claim if succeeds { result.summed.layout == layout }
-  claim if succeeds and search is none { result.findings.is_empty() }
+  claim if succeeds and old finder is none { result.findings.is_empty() }
 
   summer = Summer(layout)
-  ((builder, finder), chunks) = cores.fold_stream(
+  keeps_bytes = finder is not none
+  start = Progress { builder: Builder(layout), given: proof_only(finder), finder }
+  (progress, chunks) = cores.fold_stream(
     Chunks { reader: image, stop_after },
     Chunks.next,
     :in_order,
-    (Builder(layout), search.map(wanted => Locator(wanted.signed, wanted.ignored))),
-    (take chunk) => {
-      (offset, bytes) = take chunk
-      (summer.piece(offset, bytes), if search is none { [] } else { bytes })
+    start,
+    (take chunk) => Summed {
+      piece: summer.piece(chunk.0, chunk.1),
+      bytes: if keeps_bytes { take chunk.1 } else { none },
     },
-    (edit so_far, take summed) => {
-      so_far.0.add(summed.0)
-      if search is some(wanted) and edit so_far.1 is some(finder) {
-        finder.add(wanted.signed, so_far.0, summed.1)
-      }
-    },
+    (edit so_far, take next) => so_far.add(next),
   )
+
+  Progress { builder, finder: finished, .. } = take progress
 
   // The builder has had each chunk once, and in order.
   prove builder.image == chunks.bytes
@@ -445,7 +482,25 @@ fn sum_image(
   // It's the signature of all the chunks, and only an image that's too long is left unfinished.
   holds(proof_only(summed.is_of(chunks.bytes)))
   holds(proof_only(chunks.has_ended or summed.image_size > stop_after))
-  Scan { summed, findings: finder?.findings else [] }
+
+  // The findings are for those same bytes.
+  findings = if take finished is some(done) { done.finish() } else { [] }
+  holds(
+    proof_only(
+      if old finder is some(given) and summed.image_size == given.signed.image_size {
+        locator.are_findings_of(
+          findings,
+          given.signed,
+          given.ignored,
+          chunks.bytes,
+          layout.block_count(summed.image_size),
+        )
+      } else {
+        true
+      }
+    )
+  )
+  Scan { summed, findings }
 }
 
 // States a claim partway through a function.

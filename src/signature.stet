@@ -84,7 +84,7 @@ pub fn Summer.piece(self, offset: Size, bytes: [u8]) -> Piece {
 pub type Builder {
   pub readonly layout: Layout,
   pub readonly image: ProofOnly<List<u8>> = proof_only([]),
-  size: Size = 0,
+  pub readonly size: Size = 0,
   sums: List<Element> = [],
 }
   claim @size == @image.size and are_shares(@sums, @layout, @image, 0)
@@ -128,6 +128,10 @@ pub fn Builder.add(edit self, piece: Piece) {
 pub fn Builder.block_sums(self, block: Size) -> [Element] {
   require block < @layout.block_count(@size)
 
+  claim result.size == @layout.sums_per_block
+  claim are_sums_of(result, @layout.block_of(@image, block), 0)
+
+  proof shares_make_a_block(@sums, @layout, @image, block)
   count = @layout.sums_per_block
   @sums[block * count..(block + 1) * count]
 }

@@ -1,0 +1,117 @@
+// The terms and lemmas in the proof that each block that differs gets a finding that fits it.
+part of locator
+
+// Whether these are the positions that a check of this block ignores.
+spec fn are_named(positions: [Position], ignored: [Range], layout: Layout, block: Int) -> Bool {
+  start = block * layout.block_size
+  layout.sums_per_block - positions.size == ledger.sums_left(ignored, layout, block)
+    and if positions.size < layout.sums_per_block {
+      every at in 0..layout.block_size { positions.has(at) == is_named(ignored, start + at) }
+    }
+}
+
+proof fn positions_are_named(
+  positions: [Position],
+  sorted: [Range],
+  ignored: [Range],
+  layout: Layout,
+  block: Int,
+) {
+  require is_permutation(sorted, ignored), are_named(positions, sorted, layout, block)
+
+  claim are_named(positions, ignored, layout, block)
+
+  start = block * layout.block_size
+  comparison.order_is_ignored(sorted, ignored, start, start + layout.block_size)
+}
+
+// Whether the finding was added to the list, or joined to its last one.
+spec fn is_recorded(earlier: [Finding], finding: Finding, findings: [Finding]) -> Bool {
+  findings == earlier + [finding]
+    or (finding is :unlocated(next)
+      and earlier.last() is some(:unlocated(run))
+      and findings.last() is some(:unlocated(joined))
+      and findings == earlier.with_item_at(earlier.size - 1, :unlocated(joined))
+      and (joined.first_block, joined.at_least) == (run.first_block, run.at_least)
+      and (next.first_block, next.at_least) == (run.first_block + run.block_count, run.at_least)
+      and joined.block_count == run.block_count + next.block_count)
+}
+
+proof fn only_the_number_has_to_fit(
+  run: Unlocated,
+  joined: Unlocated,
+  signed: Signature,
+  ignored: [Range],
+  block: Int,
+  bytes: [u8],
+) {
+  require joined.at_least == run.at_least,
+    Finding.unlocated(run).fits(signed, ignored, block, bytes)
+
+  claim Finding.unlocated(joined).fits(signed, ignored, block, bytes)
+}
+
+proof fn later_bytes_change_nothing(
+  findings: [Finding],
+  signed: Signature,
+  ignored: [Range],
+  finished: [u8],
+  bytes: [u8],
+  count: Int,
+) {
+  require finished.size == count * signed.layout.block_size
+  require are_findings_of(findings, signed, ignored, finished, count)
+
+  claim are_findings_of(findings, signed, ignored, finished + bytes, count)
+
+  prove every block in 0..count {
+    signed.layout.block_of(finished + bytes, block) == signed.layout.block_of(finished, block)
+  }
+}
+
+proof fn one_more_block(
+  earlier: [Finding],
+  finding: Finding?,
+  findings: [Finding],
+  signed: Signature,
+  ignored: [Range],
+  finished: [u8],
+  bytes: [u8],
+  block: Int,
+) {
+  require finished.size == block * signed.layout.block_size, bytes.size <= signed.layout.block_size
+  require are_findings_of(earlier, signed, ignored, finished, block)
+  require (finding is not none) == differs(signed, ignored, block, bytes)
+  require if finding is some(found) {
+    found.first_block() == block
+      and found.end() == block + 1
+      and found.fits(signed, ignored, block, bytes)
+      and is_recorded(earlier, found, findings)
+  } else {
+    findings == earlier
+  }
+
+  claim are_findings_of(findings, signed, ignored, finished + bytes, block + 1)
+
+  image = finished + bytes
+  later_bytes_change_nothing(earlier, signed, ignored, finished, bytes, block)
+  prove signed.layout.block_of(image, block) == bytes
+  if finding is some(:unlocated(next))
+      and findings.size == earlier.size
+      and earlier.last() is some(:unlocated(run))
+      and findings.last() is some(:unlocated(joined)) {
+    prove every other in run.first_block..=block {
+      Finding.unlocated(joined).fits(signed, ignored, other, signed.layout.block_of(image, other))
+    } by {
+      source = if other == block { next } else { run }
+      only_the_number_has_to_fit(
+        source,
+        joined,
+        signed,
+        ignored,
+        other,
+        signed.layout.block_of(image, other),
+      )
+    }
+  }
+}
