@@ -1,4 +1,7 @@
 // Arithmetic in the finite field of the integers modulo a prime.
+part proofs/field
+
+import ./proofs/points
 
 // The prime is 15 * 2^27 + 1. A product of two elements fits in an Int.
 pub const prime = 2_013_265_921
@@ -27,16 +30,18 @@ pub fn multiply(a: Element, b: Element) -> Element {
   u32(Int(a) * b % prime)
 }
 
-// Multiplies `a` by the inverse of `b`, which is b^(prime - 2), by Fermat's little theorem.
+// Since b * (prime / b) is -(prime % b), it's enough to divide by that smaller number.
 pub fn divide(a: Element, b: Element) -> Element {
   require b != 0
 
-  var quotient = a, square = b
-  for bit in 0..31 {
-    if ((prime - 2) >> bit) % 2 == 1 { quotient = multiply(quotient, square) }
-    square = multiply(square, square)
-  }
+  claim (result * b - a) % prime == 0
+  decreases b
 
+  if b == 1 { return a }
+  proof nothing_divides_the_prime(b)
+  smaller = divide(a, prime % b)
+  quotient = multiply(smaller, prime - prime / b)
+  proof congruent_products(quotient, smaller * (prime - prime / b), b, b)
   quotient
 }
 
