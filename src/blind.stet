@@ -23,7 +23,7 @@ pub spec fn are_rising(positions: [Position], end: Int) -> Bool {
 pub type Verdict = agrees | differs | unchecked
 
 // What's left of the difference between two lists of sums, once the ignored bytes are canceled.
-spec fn leftover(signed: [Element], seen: [Element], ignored: [Position], j: Int) -> Int {
+pub spec fn leftover(signed: [Element], seen: [Element], ignored: [Position], j: Int) -> Int {
   decreases ignored.size
 
   last = ignored.last() else return (seen.get(j) else 0) - (signed.get(j) else 0)

@@ -2,9 +2,10 @@
 // which is accepted only if undoing it makes the block agree.
 part proofs/repair
 
-import ./blind { Position, are_rising, other_changes, sums_agree }
+import ./blind { Position, are_rising, leftover, other_changes, scale, sums_agree }
 import ./decoder { Term }
 import ./field { Element, congruent_products, exact_point, prime }
+import ./proofs/points
 import ./sums { are_sums_of, exact_sum, max_block_size, sums_of }
 
 pub data Change { position: Position, was: u8, now: u8 }
@@ -29,68 +30,149 @@ pub spec fn is_repair(
   bytes: [u8],
 ) -> Bool {
   2 * changes.size <= signed.size - ignored.size
-    and are_rising(positions_of(changes), bytes.size)
-    and (every change in changes {
-      bytes.get(change.position) == change.now
-        and change.was != change.now
-        and not ignored.has(change.position)
-    })
+    and are_possible(changes, ignored, bytes)
     and sums_agree(signed, sums_of(restored(bytes, changes), signed.size), ignored)
 }
 
-// Returns the block's repair, if it has one. `seen` has the sums of `bytes`.
+// Whether it gives another value to a byte that isn't ignored.
+pub spec fn is_possible(change: Change, ignored: [Position], bytes: [u8]) -> Bool {
+  bytes.get(change.position) == change.now
+    and change.was != change.now
+    and not ignored.has(change.position)
+}
+
+pub spec fn are_possible(changes: [Change], ignored: [Position], bytes: [u8]) -> Bool {
+  are_rising(positions_of(changes), bytes.size)
+    and every change in changes { is_possible(change, ignored, bytes) }
+}
+
+// Returns the block's repair, if it has one.
 pub fn find(signed: [Element], seen: [Element], ignored: [Position], bytes: [u8]) -> List<Change>? {
   require seen.size == signed.size, ignored.size < signed.size, bytes.size <= max_block_size
 
-  claim if are_sums_of(seen, bytes, 0) and result is some(changes) {
-    is_repair(changes, signed, ignored, bytes)
+  spec has_its_sums = are_sums_of(seen, bytes, 0)
+  claim if has_its_sums and result is some(changes) { is_repair(changes, signed, ignored, bytes) }
+  claim every wanted: List<Change> {
+    if has_its_sums and is_repair(wanted, signed, ignored, bytes) { result == wanted }
   }
 
-  terms = try decoder.decode(blind.remaining_sums(signed, seen, ignored), bytes.size)
-  ignored_points = ignored.map(position => field.point(position))
-  var changes = List<Change>(), restored_sums = copy seen
-  for done, term in terms {
-    invariant changes.size == done and restored_sums.size == seen.size
-    invariant every i, change in changes {
-      change.position == terms[i].position
-        and bytes.get(change.position) == change.now
-        and change.was != change.now
-        and not ignored.has(change.position)
+  remaining = blind.remaining_sums(signed, seen, ignored)
+  prove every wanted: List<Change> {
+    if has_its_sums and is_repair(wanted, signed, ignored, bytes) {
+      explains(wanted, remaining, ignored, bytes)
     }
-
-    invariant if are_sums_of(seen, bytes, 0) {
-      are_sums_of(restored_sums, restored(bytes, changes), 0)
-    }
-
-    if ignored.has(term.position) { return none }
-
-    now = bytes[term.position]
-    was = try u8.of(field.subtract(now, difference(term, ignored_points)))
-    if was == now { return none }
-
-    change = Change { position: term.position, was, now }
-    proof others_are_kept(bytes, changes, change.position)
-    undo(edit restored_sums, change, proof_only(restored(bytes, changes)))
-    changes.push(change)
+  } by {
+    a_repair_explains_the_sums(wanted, signed, seen, ignored, bytes, remaining)
   }
 
-  prove if are_sums_of(seen, bytes, 0) {
+  changes = try propose(remaining, ignored, bytes)
+  restored_sums = undone(seen, changes, proof_only(bytes))
+  prove if has_its_sums {
     restored_sums == sums_of(restored(bytes, changes), signed.size)
   }
 
   if blind.judge(signed, restored_sums, ignored) == :agrees { changes } else { none }
 }
 
-// What was added to a byte. The first sum weighs that by the byte's point, and canceling an ignored
-// byte has scaled it by the difference of their two points.
-fn difference(term: Term, ignored_points: [Element]) -> Element {
-  point = field.point(term.position)
-  var weight = point
-  for other in ignored_points {
-    weight = field.multiply(weight, field.subtract(point, other))
+fn propose(remaining: [Element], ignored: [Position], bytes: [u8]) -> List<Change>? {
+  require bytes.size <= max_block_size
+
+  claim if result is some(changes) {
+    2 * changes.size <= remaining.size and are_possible(changes, ignored, bytes)
   }
 
-  field.divide(term.amount, weight)
+  claim every wanted: List<Change> {
+    if explains(wanted, remaining, ignored, bytes) { result == wanted }
+  }
+
+  terms = try decoder.decode(remaining, bytes.size)
+  ignored_points = ignored.map(position => field.point(position))
+  var changes = List<Change>()
+  for done, term in terms {
+    invariant positions_of(changes) == decoder.positions_of(terms)[..done]
+    invariant are_possible(changes, ignored, bytes)
+    invariant every wanted: List<Change> {
+      if explains(wanted, remaining, ignored, bytes) { changes == wanted[..done] }
+    }
+
+    prove every wanted: List<Change> {
+      if explains(wanted, remaining, ignored, bytes) {
+        done < wanted.size
+          and term == term_of(wanted[done], ignored)
+          and is_possible(wanted[done], ignored, bytes)
+      }
+    }
+
+    changes.push(try change_for(term, ignored, ignored_points, bytes))
+  }
+
+  changes
+}
+
+// Returns none unless a change to a byte that isn't ignored could have left this term.
+fn change_for(term: Term, ignored: [Position], ignored_points: [Element], bytes: [u8]) -> Change? {
+  proved require ignored_points.size == ignored.size
+  proved require every i, other in ignored_points { other == exact_point(ignored[i]) % prime }
+
+  claim if result is some(change) {
+    change.position == term.position and is_possible(change, ignored, bytes)
+  }
+
+  claim every wanted: Change {
+    if is_possible(wanted, ignored, bytes) and term == term_of(wanted, ignored) { result == wanted }
+  }
+
+  position = term.position
+  if ignored.has(position) { return none }
+
+  // The first sum weighs a byte by its point, and canceling an ignored byte scales that by the
+  // difference of their two points.
+  point = field.point(position)
+  var weight = point
+  for done, other in ignored_points {
+    invariant (weight - exact_weight(ignored[..done], position)) % prime == 0
+
+    factor = field.subtract(point, other)
+    proof congruent_products(
+      weight,
+      exact_weight(ignored[..done], position),
+      factor,
+      exact_point(position) - exact_point(ignored[done]),
+    )
+    weight = field.multiply(weight, factor)
+  }
+
+  difference = field.divide(term.amount, weight)
+  prove every wanted: Change {
+    if term == term_of(wanted, ignored) { (wanted.now - wanted.was - difference) % prime == 0 }
+  } by {
+    dividing_by_the_weight(wanted, ignored, weight, difference)
+  }
+
+  now = bytes[position]
+  was = try u8.of(field.subtract(now, difference))
+  if was == now { none } else { Change { position, was, now } }
+}
+
+// The sums that a block would have with its old values.
+fn undone(seen: [Element], changes: [Change], bytes: ProofOnly<List<u8>>) -> List<Element> {
+  proved require are_possible(changes, [], bytes)
+
+  claim result.size == seen.size
+  claim if are_sums_of(seen, bytes, 0) { are_sums_of(result, restored(bytes, changes), 0) }
+
+  var block_sums = copy seen
+  for done, change in changes {
+    invariant block_sums.size == seen.size
+    invariant if are_sums_of(seen, bytes, 0) {
+      are_sums_of(block_sums, restored(bytes, changes[..done]), 0)
+    }
+
+    proof others_are_kept(bytes, changes[..done], change.position)
+    undo(edit block_sums, change, proof_only(restored(bytes, changes[..done])))
+  }
+
+  block_sums
 }
 
 // Turns a block's sums into those that it would have with one byte's old value.
@@ -117,6 +199,27 @@ fn undo(edit block_sums: List<Element>, change: Change, bytes: ProofOnly<List<u8
     amount = field.multiply(amount, point)
     block_sums[j] = field.add(block_sums[j], amount)
   }
+}
+
+// A block in which few enough bytes changed has a repair.
+pub proof fn few_changes_have_a_repair(
+  signed: [Element],
+  ignored: [Position],
+  original: [u8],
+  image: [u8],
+) {
+  require image.size == original.size, image.size <= max_block_size, signed.size <= sums.max_count
+  require are_sums_of(signed, original, 0), ignored.size < signed.size
+  require 2 * other_changes(original, image, ignored, image.size) <= signed.size - ignored.size
+
+  claim any changes: List<Change> { is_repair(changes, signed, ignored, image) }
+
+  changes = true_changes(original, image, ignored, image.size)
+  mended = restored(image, changes)
+  true_changes_restore_the_original(original, image, ignored, image.size)
+  same_bytes_are_no_changes(original, mended, ignored, image.size)
+  blind.verdicts_are_right(original, mended, signed, sums_of(mended, signed.size), ignored)
+  prove is_repair(changes, signed, ignored, image)
 }
 
 // If few enough bytes changed, a repair has exactly those, with their true old values.

@@ -4,7 +4,7 @@
 part of blind
 
 // What the cancellations have multiplied the weights of the byte at `at` by.
-spec fn scale(ignored: [Int], at: Int) -> Int {
+pub spec fn scale(ignored: [Int], at: Int) -> Int {
   claim if ignored.has(at) { result == 0 }
   decreases ignored.size
 
@@ -107,7 +107,7 @@ proof fn ignored_changes_have_no_influence(
   }
 }
 
-proof fn scale_is_no_zero_divisor(a: Int, ignored: [Position], at: Position) {
+pub proof fn scale_is_no_zero_divisor(a: Int, ignored: [Position], at: Position) {
   require not ignored.has(at), a * scale(ignored, at) % prime == 0
 
   claim a % prime == 0

@@ -70,3 +70,38 @@ pub proof fn agreement_ignores_order(
     leftover_ignores_order(signed, seen, given, positions, j)
   }
 }
+
+// The two lists of sums differ by one byte's change, and so does what's left of them.
+pub proof fn what_is_left_of_a_change(
+  signed: [Element],
+  seen: [Element],
+  other: [Element],
+  ignored: [Position],
+  at: Position,
+  amount: Int,
+  j: Int,
+) {
+  require other.size == seen.size, 0 <= j < seen.size - ignored.size
+  require every i, sum in seen {
+    (sum - other[i] - amount * exact_point(at * (i + 1))) % prime == 0
+  }
+
+  claim (
+    leftover(signed, seen, ignored, j) - leftover(signed, other, ignored, j)
+      - amount * scale(ignored, at) * exact_point(at * (j + 1))
+  ) % prime == 0
+  decreases ignored.size
+
+  if ignored.last() is some(last) {
+    earlier = ignored[..ignored.size - 1]
+    what_is_left_of_a_change(signed, seen, other, earlier, at, amount, j)
+    what_is_left_of_a_change(signed, seen, other, earlier, at, amount, j + 1)
+    power_of_sum(field.generator, at * (j + 1), at)
+    congruent_products(
+      exact_point(last),
+      exact_point(last),
+      leftover(signed, seen, earlier, j) - leftover(signed, other, earlier, j),
+      amount * scale(earlier, at) * exact_point(at * (j + 1)),
+    )
+  }
+}
