@@ -3,7 +3,7 @@
 part proofs/locator
 
 import ./blind { Position }
-import ./comparison { verdict_on }
+import ./comparison { changes_in_block, verdict_on }
 import ./field { Element }
 import ./ledger { Ledger, is_named, named_positions }
 import ./ranges { Range }
@@ -30,6 +30,8 @@ pub spec fn Finding.end(self) -> Int {
   }
 }
 
+pub spec fn Finding.covers(self, block: Int) -> Bool { @first_block() <= block < @end() }
+
 // Whether a check says that a block with these bytes differs.
 pub spec fn differs(signed: Signature, ignored: [Range], block: Int, bytes: [u8]) -> Bool {
   opaque
@@ -53,6 +55,9 @@ pub spec fn Finding.fits(
   0 <= block < layout.block_count(signed.image_size) and match self {
     :located(_, changes) => repair.is_repair(changes, signed.block_sums(block), named, bytes)
     :unlocated(run) => run.at_least == ledger.sums_left(ignored, layout, block) / 2 + 1
+      and every changes: List<Change> {
+        not repair.is_repair(changes, signed.block_sums(block), named, bytes)
+      }
   }
 }
 
@@ -77,7 +82,7 @@ pub spec fn are_findings_of(
     })
     and every block in 0..count {
       differs(signed, ignored, block, signed.layout.block_of(image, block))
-        == any finding in findings { finding.first_block() <= block < finding.end() }
+        == any finding in findings { finding.covers(block) }
     }
 }
 
@@ -183,6 +188,7 @@ fn examine(
 ) -> Finding? {
   proved require block < signed.layout.block_count(signed.image_size)
   proved require are_named(positions, ignored, signed.layout, block)
+  proved require bytes.size <= signed.layout.block_size
   proved require seen_sums == sums_of(bytes, signed.layout.sums_per_block)
 
   claim (result is not none) == differs(signed, ignored, block, bytes)
@@ -203,18 +209,19 @@ fn examine(
 
   if blind.judge(signed_sums, seen_sums, positions) != :differs { return none }
 
-  changes = repair.find(signed_sums, seen_sums, positions, bytes) else {
-    at_least = (signed_sums.size - positions.size) / 2 + 1
-    return :unlocated(Unlocated { first_block: block, block_count: 1, at_least })
+  prove every changes: List<Change> {
+    repair.is_repair(changes, signed_sums, positions, bytes)
+      == repair.is_repair(changes, signed_sums, named, bytes)
+  } by {
+    repairs_ignore_order(changes, signed_sums, positions, named, bytes)
   }
 
-  proof blind.agreement_ignores_order(
-    signed_sums,
-    sums_of(repair.restored(bytes, changes), signed_sums.size),
-    positions,
-    named,
-  )
-  :located(block, changes)
+  if repair.find(signed_sums, seen_sums, positions, bytes) is some(changes) {
+    return :located(block, changes)
+  }
+
+  at_least = (signed_sums.size - positions.size) / 2 + 1
+  :unlocated(Unlocated { first_block: block, block_count: 1, at_least })
 }
 
 // Neighboring blocks that aren't located share a finding, if they have the same number.
@@ -243,4 +250,74 @@ pub fn located_ranges(findings: [Finding], layout: Layout) -> List<Range> {
   }
 
   located
+}
+
+// Whether these are just the changed bytes of a block that aren't ignored, with their true values.
+pub spec fn are_true_changes(
+  changes: [Change],
+  original: [u8],
+  image: [u8],
+  ignored: [Range],
+  layout: Layout,
+  block: Int,
+) -> Bool {
+  start = block * layout.block_size
+  (every at in 0..layout.block_size {
+    repair.positions_of(changes).has(at)
+      == (image.get(start + at) != original.get(start + at) and not is_named(ignored, start + at))
+  })
+    and every change in changes {
+      change.position < layout.block_size
+        and original.get(start + change.position) == change.was
+        and image.get(start + change.position) == change.now
+    }
+}
+
+// The promises about what's shown for a block, whatever happened to its ignored bytes.
+pub proof fn findings_are_true(
+  findings: [Finding],
+  signed: Signature,
+  ignored: [Range],
+  original: [u8],
+  image: [u8],
+  block: Size,
+) {
+  spec layout = signed.layout
+
+  require signed.is_of(original),
+    image.size == original.size,
+    block < layout.block_count(image.size)
+  require are_findings_of(findings, signed, ignored, image, layout.block_count(image.size))
+
+  spec changed = changes_in_block(original, image, ignored, layout, block)
+  spec most = ledger.sums_left(ignored, layout, block) / 2
+
+  // If from 1 to t bytes changed, just those are shown.
+  claim if 1 <= changed <= most {
+    any finding in findings {
+      finding is :located(located, changes)
+        and located == block
+        and are_true_changes(changes, original, image, ignored, layout, block)
+    }
+  }
+
+  // "At least" is never too high.
+  claim every finding in findings {
+    if finding is :unlocated(run) and finding.covers(block) {
+      run.at_least == most + 1 and changed >= run.at_least
+    }
+  }
+
+  a_few_changes_differ(signed, ignored, original, image, block)
+  prove every finding in findings {
+    if finding.covers(block) {
+      match finding {
+        :located(_, changes) =>
+          changed > most or are_true_changes(changes, original, image, ignored, layout, block)
+        :unlocated(run) => run.at_least == most + 1 and changed > most
+      }
+    }
+  } by {
+    a_fitting_finding_is_true(finding, signed, ignored, original, image, block)
+  }
 }

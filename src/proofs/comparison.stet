@@ -11,7 +11,7 @@ pub proof fn order_is_ignored(sorted: [Range], given: [Range], from: Int, end: I
   if end > from { order_is_ignored(sorted, given, from, end - 1) }
 }
 
-proof fn changes_are_the_same(
+pub proof fn changes_are_the_same(
   original: [u8],
   image: [u8],
   ignored: [Range],

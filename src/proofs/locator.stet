@@ -25,6 +25,32 @@ proof fn positions_are_named(
   comparison.order_is_ignored(sorted, ignored, start, start + layout.block_size)
 }
 
+proof fn repairs_ignore_order(
+  changes: [Change],
+  signed: [Element],
+  given: [Position],
+  named: [Position],
+  bytes: [u8],
+) {
+  require blind.is_reordering(given, named),
+    bytes.size <= sums.max_block_size,
+    every at in 0..bytes.size { given.has(at) == named.has(at) }
+
+  claim repair.is_repair(changes, signed, given, bytes)
+    == repair.is_repair(changes, signed, named, bytes)
+
+  prove every change in changes {
+    repair.is_possible(change, given, bytes) == repair.is_possible(change, named, bytes)
+  }
+
+  blind.agreement_ignores_order(
+    signed,
+    sums_of(repair.restored(bytes, changes), signed.size),
+    given,
+    named,
+  )
+}
+
 // Whether the finding was added to the list, or joined to its last one.
 spec fn is_recorded(earlier: [Finding], finding: Finding, findings: [Finding]) -> Bool {
   findings == earlier + [finding]
@@ -113,5 +139,77 @@ proof fn one_more_block(
         signed.layout.block_of(image, other),
       )
     }
+  }
+}
+
+// ## From a block's bytes to the image's
+
+proof fn a_fitting_finding_is_true(
+  finding: Finding,
+  signed: Signature,
+  ignored: [Range],
+  original: [u8],
+  image: [u8],
+  block: Size,
+) {
+  spec layout = signed.layout
+  spec left = ledger.sums_left(ignored, layout, block)
+
+  require signed.is_of(original),
+    image.size == original.size,
+    block < layout.block_count(image.size)
+  require finding.fits(signed, ignored, block, layout.block_of(image, block)), left > 0
+
+  claim if 2 * changes_in_block(original, image, ignored, layout, block) <= left {
+    finding is :located(_, changes)
+      and are_true_changes(changes, original, image, ignored, layout, block)
+  }
+
+  claim if finding is :unlocated(run) { run.at_least == left / 2 + 1 }
+
+  start = block * layout.block_size
+  end = min(start + layout.block_size, image.size)
+  named = named_positions(ignored, start, layout.block_size)
+  signed_sums = signed.block_sums(block)
+  comparison.changes_are_the_same(original, image, ignored, named, start, end, end - start)
+  if 2 * changes_in_block(original, image, ignored, layout, block) <= left {
+    repair.few_changes_have_a_repair(signed_sums, named, original[start..end], image[start..end])
+    if finding is :located(_, changes) {
+      repair.a_repair_is_true(changes, signed_sums, named, original[start..end], image[start..end])
+    }
+  }
+}
+
+proof fn a_few_changes_differ(
+  signed: Signature,
+  ignored: [Range],
+  original: [u8],
+  image: [u8],
+  block: Size,
+) {
+  spec layout = signed.layout
+  spec left = ledger.sums_left(ignored, layout, block)
+  spec is_told = differs(signed, ignored, block, layout.block_of(image, block))
+
+  require signed.is_of(original),
+    image.size == original.size,
+    block < layout.block_count(image.size)
+
+  claim if 1 <= changes_in_block(original, image, ignored, layout, block) <= left { is_told }
+  claim if is_told { left > 0 }
+
+  start = block * layout.block_size
+  end = min(start + layout.block_size, image.size)
+  named = named_positions(ignored, start, layout.block_size)
+  if left > 0 {
+    comparison.changes_are_the_same(original, image, ignored, named, start, end, end - start)
+    seen_sums = sums_of(image[start..end], layout.sums_per_block)
+    blind.verdicts_are_right(
+      original[start..end],
+      image[start..end],
+      signed.block_sums(block),
+      seen_sums,
+      named,
+    )
   }
 }
