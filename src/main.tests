@@ -411,6 +411,45 @@ test "--locate only adds lines, whatever the image" (places: List<u8>, ignored: 
   })
 }
 
+// A block's result in a report, as in "differ, 5".
+fn block_result(report: Str, block: Int) -> Text {
+  for line in report.lines() {
+    [noun, numbers, _, verdict, left, ..] = line.words().list() else continue
+    (first, last) = numbers.cut('-')
+    if noun is "block" | "blocks"
+        and first.to_int() is some(low)
+        and (last else first).to_int() is some(high)
+        and low <= block <= high {
+      return "{verdict.replace("s,", ",")} {left}"
+    }
+  }
+
+  panic("the report has no line for block {block}")
+}
+
+test "the suggested --ignore makes the located blocks agree, and changes no other" (
+  places: List<u8>,
+  ignored: List<u8>,
+) with scenarios {
+  with_tool(() => {
+    var image = copy firmware.bytes
+    for place in places { image[place % image.size] = place }
+    options = ignored.first_items(8).map(at => " -i {at % 35}").join("")
+    write_file("sig", encoded(firmware, 16, 6))
+
+    before = run_command("check - sig -l{options}", input: image).stdout
+    suggestion = before.cut_text("to ignore the located bytes, add: ").1?.cut('\n').0 else ""
+    after = run_command("check - sig{options} {suggestion}", input: image).stdout
+    for block in 0..3 {
+      if before.contains(" in block {block}): was ") {
+        expect block_result(after, block).starts_with("agree,")
+      } else {
+        expect block_result(after, block) == block_result(before, block)
+      }
+    }
+  })
+}
+
 // What a user has after a command: what it printed, and the file "sig".
 data Outcome { result: CommandResult, saved: List<u8>? }
 

@@ -13,6 +13,11 @@ Range is Shown {
 
 // Adds a byte to some ranges, as part of the last if it comes just after that.
 pub fn add_byte(edit ranges: List<Range>, at: Size) {
+  claim every other: Size {
+    (any range in ranges { range.start <= other < range.end })
+      == (other == at or any range in old ranges { range.start <= other < range.end })
+  }
+
   if ranges.last() is some(last) and last.end == at {
     ranges[ranges.size - 1] = Range { start: last.start, end: at + 1 }
   } else {

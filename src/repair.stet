@@ -251,3 +251,30 @@ pub proof fn a_repair_is_true(
     others_are_kept(image, changes, at)
   }
 }
+
+// Ignoring a repair's bytes is as good as undoing it, whatever the block and its signed sums.
+pub proof fn ignoring_a_repair_agrees(
+  changes: [Change],
+  signed: [Element],
+  ignored: [Position],
+  bytes: [u8],
+) {
+  require is_repair(changes, signed, ignored, bytes)
+
+  spec wider = ignored + positions_of(changes)
+  claim sums_agree(signed, sums_of(bytes, signed.size), wider)
+
+  blind.ignoring_more_keeps_agreement(
+    signed,
+    sums_of(restored(bytes, changes), signed.size),
+    ignored,
+    positions_of(changes),
+  )
+  prove every change in changes { wider.has(change.position) }
+  prove every j in 0..signed.size - wider.size {
+    leftover(signed, sums_of(bytes, signed.size), wider, j) % prime == 0
+  } by {
+    restoring_takes_the_terms_away(changes, signed, wider, bytes, j)
+    ignored_changes_leave_no_terms(changes, wider, j)
+  }
+}

@@ -105,3 +105,31 @@ pub proof fn what_is_left_of_a_change(
     )
   }
 }
+
+pub proof fn ignoring_more_keeps_agreement(
+  signed: [Element],
+  seen: [Element],
+  ignored: [Position],
+  more: [Position],
+) {
+  require sums_agree(signed, seen, ignored)
+
+  claim sums_agree(signed, seen, ignored + more)
+  decreases more.size
+
+  if more.last() is some(last) {
+    earlier = ignored + more[..more.size - 1]
+    ignoring_more_keeps_agreement(signed, seen, ignored, more[..more.size - 1])
+    prove (ignored + more)[..earlier.size] == earlier
+    prove every j in 0..signed.size - earlier.size - 1 {
+      leftover(signed, seen, ignored + more, j) % prime == 0
+    } by {
+      congruent_products(
+        exact_point(last),
+        exact_point(last),
+        leftover(signed, seen, earlier, j),
+        0,
+      )
+    }
+  }
+}

@@ -244,3 +244,16 @@ proof fn dividing_by_the_weight(
   congruent_products(amount, amount, weight, exact_weight(ignored, change.position))
   field.no_zero_divisors(amount - difference, weight)
 }
+
+proof fn ignored_changes_leave_no_terms(changes: [Change], ignored: [Position], j: Int) {
+  require every change in changes { ignored.has(change.position) }
+
+  claim decoder.term_sum(terms_of(changes, ignored), j) == 0
+  decreases changes.size
+
+  if changes.size > 0 {
+    earlier = changes[..changes.size - 1]
+    ignored_changes_leave_no_terms(earlier, ignored, j)
+    prove terms_of(changes, ignored)[..earlier.size] == terms_of(earlier, ignored)
+  }
+}
