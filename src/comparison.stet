@@ -249,16 +249,11 @@ pub proof fn image_verdict_is_right(
           run.sums_left,
         )
     }
-  } by {
-    promises_apply(original, image, signed, seen, ignored, block, run.verdict, run.sums_left)
   }
 
   if every at in 0..image.size { image[at] == original[at] or is_named(ignored, at) } {
     prove every block in 0..blocks {
       changes_in_block(original, image, ignored, layout, block) == 0
-    } by {
-      start = block * layout.block_size
-      no_changes(original, image, ignored, start, min(start + layout.block_size, image.size))
     }
   }
 }

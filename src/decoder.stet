@@ -85,9 +85,13 @@ fn shortest_recurrence(sums: [Element]) -> List<Element> {
   // This is the recurrence from before it last grew, with the index and the size of its miss.
   var shorter: List<Element> = [1], shorter_index = -1, shorter_miss: Element = 1
   for j in 0..sums.size {
-    invariant current.first() == 1 and follows(sums, current, j)
+    // The current recurrence holds so far, and the shorter one held until its miss.
+    invariant current.first() == 1
+      and follows(sums, current, j)
+      and first_misses(sums, shorter, shorter_index, shorter_miss)
+
+    // Its length is the least that the shorter one's miss allows.
     invariant shorter_index < j and current.size + shorter.size == shorter_index + 3
-    invariant first_misses(sums, shorter, shorter_index, shorter_miss)
 
     miss = weigh(current, sums, j)
     if miss == 0 { continue }
@@ -123,8 +127,6 @@ fn weigh(weights: [Element], sums: [Element], j: Size) -> Element {
 
   var total: Element = 0
   for k, weight in weights {
-    invariant total == weighed(weights[..k], sums, j) % prime
-
     total = field.add(total, field.multiply(weight, sums[j - k]))
   }
 

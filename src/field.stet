@@ -41,7 +41,6 @@ pub fn divide(a: Element, b: Element) -> Element {
   proof nothing_divides_the_prime(b)
   smaller = divide(a, prime % b)
   quotient = multiply(smaller, prime - prime / b)
-  proof congruent_products(quotient, smaller * (prime - prime / b), b, b)
   quotient
 }
 

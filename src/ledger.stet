@@ -130,7 +130,6 @@ pub fn Ledger.spend_sums(edit self) -> List<Position> {
   var positions = List<Position>()
   spec var charged = @next
   while @next < @exclusions.size {
-    invariant charged == @next and @next <= @ranges.size and covered(@ranges, @next) <= block_end
     invariant are_positions(positions, @ranges, @layout, block_start, covered(@ranges, @next))
     invariant are_charged(@exclusions, @ranges, @layout, @block, @next)
 

@@ -130,7 +130,6 @@ pub fn Locator.add(edit self, seen: Builder, bytes: [u8]) {
   block_size = @signed.layout.block_size
   var done: Size = 0
   while done < bytes.size {
-    invariant @signed == old @signed and @ignored == old @ignored
     invariant done <= bytes.size and @has_seen(seen.image[..start + done])
     decreases bytes.size - done
 
@@ -212,8 +211,6 @@ fn examine(
   prove every changes: List<Change> {
     repair.is_repair(changes, signed_sums, positions, bytes)
       == repair.is_repair(changes, signed_sums, named, bytes)
-  } by {
-    repairs_ignore_order(changes, signed_sums, positions, named, bytes)
   }
 
   if repair.find(signed_sums, seen_sums, positions, bytes) is some(changes) {
@@ -255,9 +252,7 @@ pub fn located_ranges(findings: [Finding], layout: Layout) -> List<Range> {
   claim are_located(result, findings, layout)
 
   var located = List<Range>()
-  for done, finding in findings {
-    invariant are_located(located, findings[..done], layout)
-
+  for finding in findings {
     :located(block, changes) = finding else continue
     spec earlier = located
     for i, change in changes {
@@ -376,10 +371,6 @@ pub proof fn the_suggestion_works(
   start = block * layout.block_size
   bytes = layout.block_of(image, block)
   prove seen.block_sums(block) == sums_of(bytes, layout.sums_per_block)
-  prove every at in 0..layout.block_size {
-    is_named(wider, start + at)
-      == (is_named(ignored, start + at) or is_named(suggested, start + at))
-  }
 
   if findings.find_where(finding => finding is :located(located, _) and located == block)
       is some(index) {

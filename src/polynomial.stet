@@ -35,11 +35,7 @@ pub fn horner_steps(coefficients: [Element], at: Position) -> List<Element> {
 
   point = field.point(at)
   var steps = List<Element>(), step: Element = 0
-  for k, coefficient in coefficients {
-    invariant steps.size == k and are_steps(steps, coefficients, at)
-    invariant step == value(coefficients[..k], at) % prime
-
-    proof congruent_products(step, value(coefficients[..k], at), point, exact_point(at))
+  for coefficient in coefficients {
     step = field.add(field.multiply(step, point), coefficient)
     steps.push(step)
   }
@@ -92,22 +88,10 @@ inline fn values_at(
     invariant every k in 0..lanes { is_scaled_value(values[k], coefficients[..done], start + k) }
 
     for k in 0..lanes {
-      invariant every lane in 0..lanes {
-        is_scaled_value(
-          values[lane],
-          coefficients[..if lane < k { done + 1 } else { done }],
-          start + lane,
-        )
-      }
-
       next = reduce(u64(values[k]) * u64(lane_points[k]) + coefficient)
       proof one_more_coefficient(values[k], lane_points[k], next, coefficients, done, start + k)
       values[k] = next
     }
-  }
-
-  prove every k in 0..lanes { (values[k] % prime == 0) == is_root(coefficients, start + k) } by {
-    scaling_keeps_zeros(values[k], coefficients, start + k)
   }
 
   arrays.map(values, n => u32(remainder(n)))
@@ -118,9 +102,6 @@ fn first_points() -> [Element; lanes] {
 
   var lane_points = [radix; lanes]
   for k in 1..lanes {
-    invariant every lane in 0..k { is_point(lane_points[lane], lane) }
-
-    proof power_of_sum(field.generator, k - 1, 1)
     lane_points[k] = field.multiply(lane_points[k - 1], field.generator)
   }
 
@@ -137,8 +118,6 @@ inline fn next_points(
 
   var moved = lane_points
   for k in 0..lanes {
-    invariant every lane in 0..k { is_point(moved[lane], start + lanes + lane) }
-
     moved[k] = remainder(reduce(u64(lane_points[k]) * u64(lanes_step)))
     proof moving_a_point(lane_points[k], moved[k], start + k)
   }

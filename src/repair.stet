@@ -67,9 +67,6 @@ pub fn find(signed: [Element], seen: [Element], ignored: [Position], bytes: [u8]
 
   changes = try propose(remaining, ignored, bytes)
   restored_sums = undone(seen, changes, proof_only(bytes))
-  prove if has_its_sums {
-    restored_sums == sums_of(restored(bytes, changes), signed.size)
-  }
 
   if blind.judge(signed, restored_sums, ignored) == :agrees { changes } else { none }
 }
@@ -90,17 +87,8 @@ fn propose(remaining: [Element], ignored: [Position], bytes: [u8]) -> List<Chang
   var changes = List<Change>()
   for done, term in terms {
     invariant positions_of(changes) == decoder.positions_of(terms)[..done]
-    invariant are_possible(changes, ignored, bytes)
     invariant every wanted: List<Change> {
       if explains(wanted, remaining, ignored, bytes) { changes == wanted[..done] }
-    }
-
-    prove every wanted: List<Change> {
-      if explains(wanted, remaining, ignored, bytes) {
-        done < wanted.size
-          and term == term_of(wanted[done], ignored)
-          and is_possible(wanted[done], ignored, bytes)
-      }
     }
 
     changes.push(try change_for(term, ignored, ignored_points, bytes))
@@ -163,7 +151,6 @@ fn undone(seen: [Element], changes: [Change], bytes: ProofOnly<List<u8>>) -> Lis
 
   var block_sums = copy seen
   for done, change in changes {
-    invariant block_sums.size == seen.size
     invariant if are_sums_of(seen, bytes, 0) {
       are_sums_of(block_sums, restored(bytes, changes[..done]), 0)
     }
@@ -187,9 +174,6 @@ fn undo(edit block_sums: List<Element>, change: Change, bytes: ProofOnly<List<u8
   point = field.point(change.position)
   var amount = field.subtract(change.was, change.now)
   for j in 0..block_sums.size {
-    invariant block_sums.size == (old block_sums).size
-    invariant (amount - (change.was - change.now) * exact_point(change.position * j)) % prime == 0
-    invariant every i in j..block_sums.size { block_sums[i] == (old block_sums)[i] }
     invariant if are_sums_of(old block_sums, bytes, 0) {
       are_sums_of(block_sums[..j], bytes.with_item_at(change.position, change.was), 0)
     }
@@ -219,7 +203,6 @@ pub proof fn few_changes_have_a_repair(
   true_changes_restore_the_original(original, image, ignored, image.size)
   same_bytes_are_no_changes(original, mended, ignored, image.size)
   blind.verdicts_are_right(original, mended, signed, sums_of(mended, signed.size), ignored)
-  prove is_repair(changes, signed, ignored, image)
 }
 
 // If few enough bytes changed, a repair has exactly those, with their true old values.
@@ -244,7 +227,7 @@ pub proof fn a_repair_is_true(
   mended = restored(image, changes)
   restoring_adds_few_changes(original, image, ignored, changes)
   blind.verdicts_are_right(original, mended, signed, sums_of(mended, signed.size), ignored)
-  prove other_changes(original, mended, ignored, image.size) == 0
+  prove other_changes(original, mended, ignored, image.size) == 0  // It does agree.
   no_other_changes(original, mended, ignored, image.size)
   old_values_are_restored(image, changes)
   prove every at in 0..image.size { positions_of(changes).has(at) or mended[at] == image[at] } by {
@@ -270,7 +253,6 @@ pub proof fn ignoring_a_repair_agrees(
     ignored,
     positions_of(changes),
   )
-  prove every change in changes { wider.has(change.position) }
   prove every j in 0..signed.size - wider.size {
     leftover(signed, sums_of(bytes, signed.size), wider, j) % prime == 0
   } by {

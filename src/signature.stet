@@ -131,7 +131,6 @@ pub fn Builder.block_sums(self, block: Size) -> [Element] {
   claim result.size == @layout.sums_per_block
   claim are_sums_of(result, @layout.block_of(@image, block), 0)
 
-  proof shares_make_a_block(@sums, @layout, @image, block)
   count = @layout.sums_per_block
   @sums[block * count..(block + 1) * count]
 }
@@ -139,9 +138,7 @@ pub fn Builder.block_sums(self, block: Size) -> [Element] {
 pub fn Builder.finish(take self) -> Signature {
   claim result.layout == old @layout and result.is_of(old @image)
 
-  spec image = @image
   signature = Signature { layout: @layout, image_size: @size, sums: take @sums }
-  proof shares_make_a_signature(signature, image)
   signature
 }
 

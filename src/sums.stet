@@ -41,12 +41,7 @@ pub proof fn changing_a_byte(bytes: [u8], at: Int, value: u8, number: Int) {
   decreases bytes.size
 
   last = bytes.size - 1
-  if at < last {
-    changing_a_byte(bytes[..last], at, value, number)
-    prove bytes.with_item_at(at, value)[..last] == bytes[..last].with_item_at(at, value)
-  } else {
-    prove bytes.with_item_at(at, value)[..last] == bytes[..last]
-  }
+  if at < last { changing_a_byte(bytes[..last], at, value, number) }
 }
 
 // Returns what some bytes add to each of a block's sums, if they begin at `start` in that block.

@@ -1,7 +1,7 @@
 // The lemmas that take the proof about one block's sums to the image's bytes and the user's ranges.
 part of comparison
 
-pub proof fn order_is_ignored(sorted: [Range], given: [Range], from: Int, end: Int) {
+proof fn order_is_ignored(sorted: [Range], given: [Range], from: Int, end: Int) {
   require is_permutation(sorted, given)
 
   claim every at in from..end { is_named(sorted, at) == is_named(given, at) }
@@ -67,7 +67,6 @@ proof fn block_keeps_promises(
     )
   }
 
-  prove verdict == verdict_on(signed, seen.block_sums(block), ignored, block)
   prove every original: List<u8> {
     every image: List<u8> {
       if left > 0 and signed.is_of(original) and seen.is_of(image) {
@@ -89,24 +88,6 @@ proof fn block_keeps_promises(
   }
 }
 
-proof fn promises_apply(
-  original: List<u8>,
-  image: List<u8>,
-  signed: Signature,
-  seen: Signature,
-  ignored: [Range],
-  block: Int,
-  verdict: Verdict,
-  left: Int,
-) {
-  require signed.is_of(original),
-    seen.is_of(image),
-    keeps_promises(signed, seen, ignored, block, verdict, left)
-
-  claim left == ledger.sums_left(ignored, signed.layout, block)
-  claim is_right(verdict, changes_in_block(original, image, ignored, signed.layout, block), left)
-}
-
 proof fn runs_cover_the_blocks(runs: [Run], count: Int) {
   require are_runs_of(runs, count)
 
@@ -120,14 +101,4 @@ proof fn runs_cover_the_blocks(runs: [Run], count: Int) {
   if runs.last() is some(last) {
     runs_cover_the_blocks(runs[..runs.size - 1], last.first_block)
   }
-}
-
-proof fn no_changes(original: [u8], image: [u8], ignored: [Range], from: Int, end: Int) {
-  require image.size == original.size, 0 <= from, end <= image.size
-  require every at in 0..image.size { image[at] == original[at] or is_named(ignored, at) }
-
-  claim unnamed_changes(original, image, ignored, from, end) == 0
-  decreases end - from
-
-  if end > from { no_changes(original, image, ignored, from, end - 1) }
 }

@@ -97,12 +97,6 @@ proof fn mending(
   shift = j - index
   prove every i in mended.size - 1..j + 1 { weighed(mended, sums, i) % prime == 0 } by {
     weighing_is_linear(sums, mended, current, shorter, shift, factor, i, mended.size)
-    congruent_products(
-      factor,
-      factor,
-      weighed(shorter, sums, i - shift),
-      if i == j { miss } else { 0 },
-    )
   }
 }
 
@@ -170,7 +164,6 @@ proof fn scaling_by_zero(terms: [Term], scales: [Int], index: Int, j: Int) {
   if terms.last() is some(last) {
     i = terms.size - 1
     scaling_by_zero(terms[..i], scales, index, j)
-    field.no_zero_divisors(scales[i], last.amount * exact_point(last.position * j))
   }
 }
 
@@ -188,7 +181,6 @@ proof fn weighing_scales_the_terms(weights: [Element], terms: [Term], sums: [Ele
     weighing_scales_the_terms(front, terms, sums, j + 1)
     scaling_is_linear(terms, values(weights, terms), values(front, terms), ones, last, j)
     scaling_by_one(terms, ones, j)
-    congruent_products(last, last, sums[j], term_sum(terms, j))
   } else {
     scaling_by_zero(terms, values(weights, terms), -1, j)
   }
@@ -210,7 +202,6 @@ proof fn terms_cannot_hide(terms: [Term], scales: [Int]) {
       .map(i => (scales.get(i) else 0) * (exact_point(terms.get(i)?.position else 0) - point))
     prove every j in 0..count { scaled_sum(terms[..count], canceled, j) % prime == 0 } by {
       scaling_is_linear(terms, canceled, scales, scales, -point, j)
-      congruent_products(point, point, scaled_sum(terms, scales, j), 0)
     }
 
     terms_cannot_hide(terms[..count], canceled)
@@ -327,7 +318,6 @@ proof fn one_term_is_left(
   prove every i, other in terms {
     if i != index { is_root(quotient, other.position) }
   } by {
-    prove positions_of(terms)[i] == other.position and positions_of(terms)[index] == term.position
     polynomial.other_roots_stay(recurrence, quotient, term.position, other.position)
   }
 

@@ -11,7 +11,6 @@ proof fn nothing_divides_the_prime(divisor: Int) {
   if prime % divisor == 0 {
     small = min(divisor, prime / divisor)
     large = max(divisor, prime / divisor)
-    prove small * large == prime and 1 < small < 1 << 27 and large < prime
     prove every k in 0..=small {
       every i in 0..k { exact_point(i) % small != exact_point(k) % small }
     } by {
@@ -28,8 +27,6 @@ proof fn points_differ_modulo(small: Int, large: Int, i: Int, k: Int) {
   claim exact_point(i) % small != exact_point(k) % small
 
   if exact_point(i) % small == exact_point(k) % small {
-    times = exact_point(i) / small - exact_point(k) / small
-    prove large * (exact_point(i) - exact_point(k)) == prime * times
     points.difference_is_no_zero_divisor(large, i, k)
   }
 }

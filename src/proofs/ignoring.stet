@@ -21,9 +21,6 @@ proof fn canceling_later_is_the_same(
   if index < earlier.size {
     canceling_later_is_the_same(signed, seen, earlier, index, j)
     canceling_later_is_the_same(signed, seen, earlier, index, j + 1)
-    prove others[..others.size - 1] == earlier.without(index)
-  } else {
-    prove others == earlier
   }
 }
 
@@ -97,12 +94,6 @@ pub proof fn what_is_left_of_a_change(
     what_is_left_of_a_change(signed, seen, other, earlier, at, amount, j)
     what_is_left_of_a_change(signed, seen, other, earlier, at, amount, j + 1)
     power_of_sum(field.generator, at * (j + 1), at)
-    congruent_products(
-      exact_point(last),
-      exact_point(last),
-      leftover(signed, seen, earlier, j) - leftover(signed, other, earlier, j),
-      amount * scale(earlier, at) * exact_point(at * (j + 1)),
-    )
   }
 }
 
@@ -118,18 +109,6 @@ pub proof fn ignoring_more_keeps_agreement(
   decreases more.size
 
   if more.last() is some(last) {
-    earlier = ignored + more[..more.size - 1]
     ignoring_more_keeps_agreement(signed, seen, ignored, more[..more.size - 1])
-    prove (ignored + more)[..earlier.size] == earlier
-    prove every j in 0..signed.size - earlier.size - 1 {
-      leftover(signed, seen, ignored + more, j) % prime == 0
-    } by {
-      congruent_products(
-        exact_point(last),
-        exact_point(last),
-        leftover(signed, seen, earlier, j),
-        0,
-      )
-    }
   }
 }

@@ -20,35 +20,6 @@ proof fn positions_are_named(
   require is_permutation(sorted, ignored), are_named(positions, sorted, layout, block)
 
   claim are_named(positions, ignored, layout, block)
-
-  start = block * layout.block_size
-  comparison.order_is_ignored(sorted, ignored, start, start + layout.block_size)
-}
-
-proof fn repairs_ignore_order(
-  changes: [Change],
-  signed: [Element],
-  given: [Position],
-  named: [Position],
-  bytes: [u8],
-) {
-  require blind.is_reordering(given, named),
-    bytes.size <= sums.max_block_size,
-    every at in 0..bytes.size { given.has(at) == named.has(at) }
-
-  claim repair.is_repair(changes, signed, given, bytes)
-    == repair.is_repair(changes, signed, named, bytes)
-
-  prove every change in changes {
-    repair.is_possible(change, given, bytes) == repair.is_possible(change, named, bytes)
-  }
-
-  blind.agreement_ignores_order(
-    signed,
-    sums_of(repair.restored(bytes, changes), signed.size),
-    given,
-    named,
-  )
 }
 
 // Whether the finding was added to the list, or joined to its last one.
@@ -61,20 +32,6 @@ spec fn is_recorded(earlier: [Finding], finding: Finding, findings: [Finding]) -
       and (joined.first_block, joined.at_least) == (run.first_block, run.at_least)
       and (next.first_block, next.at_least) == (run.first_block + run.block_count, run.at_least)
       and joined.block_count == run.block_count + next.block_count)
-}
-
-proof fn only_the_number_has_to_fit(
-  run: Unlocated,
-  joined: Unlocated,
-  signed: Signature,
-  ignored: [Range],
-  block: Int,
-  bytes: [u8],
-) {
-  require joined.at_least == run.at_least,
-    Finding.unlocated(run).fits(signed, ignored, block, bytes)
-
-  claim Finding.unlocated(joined).fits(signed, ignored, block, bytes)
 }
 
 proof fn later_bytes_change_nothing(
@@ -128,16 +85,6 @@ proof fn one_more_block(
       and findings.last() is some(:unlocated(joined)) {
     prove every other in run.first_block..=block {
       Finding.unlocated(joined).fits(signed, ignored, other, signed.layout.block_of(image, other))
-    } by {
-      source = if other == block { next } else { run }
-      only_the_number_has_to_fit(
-        source,
-        joined,
-        signed,
-        ignored,
-        other,
-        signed.layout.block_of(image, other),
-      )
     }
   }
 }
@@ -271,7 +218,6 @@ proof fn only_its_own_bytes_are_suggested(
     }
   } by {
     changes_are_inside_their_block(finding, signed, ignored, image, start + at)
-    prove (start + at) / layout.block_size == block
   }
 }
 

@@ -31,22 +31,6 @@ proof fn one_more_coefficient(
     (next * (1 << 32) - (scaled * point + coefficients[done])) % prime == 0
 
   claim is_scaled_value(next, coefficients[..done + 1], at)
-
-  congruent_products(scaled, scaled, point, radix * exact_point(at))
-  congruent_products(
-    scaled * radix,
-    value(coefficients[..done], at),
-    exact_point(at),
-    exact_point(at),
-  )
-}
-
-proof fn scaling_keeps_zeros(scaled: Int, coefficients: [Element], at: Int) {
-  require is_scaled_value(scaled, coefficients, at)
-
-  claim (scaled % prime == 0) == is_root(coefficients, at)
-
-  field.no_zero_divisors(scaled, radix)
 }
 
 proof fn moving_a_point(point: Int, moved: Int, at: Int) {
@@ -84,12 +68,6 @@ proof fn dividing(coefficients: [Element], quotient: [Element], root: Int, at: I
     front = coefficients[..quotient.size]
     shorter = quotient[..quotient.size - 1]
     dividing(front, shorter, root, at)
-    congruent_products(
-      value(front, at),
-      value(shorter, at) * factor + value(front, root),
-      exact_point(at),
-      exact_point(at),
-    )
     congruent_products(last, value(front, root), factor, factor)
   }
 }

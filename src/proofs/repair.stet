@@ -27,7 +27,6 @@ proof fn next_amount(amount: Int, point: Int, difference: Int, position: Int, j:
   claim (amount * point - difference * exact_point(position * (j + 1))) % prime == 0
 
   power_of_sum(field.generator, position * j, position)
-  congruent_products(amount, difference * exact_point(position * j), point, exact_point(position))
 }
 
 proof fn one_byte_adds_one_change(
@@ -217,7 +216,6 @@ proof fn a_repair_explains_the_sums(
   claim explains(changes, remaining, ignored, bytes)
 
   prove seen == sums_of(bytes, signed.size)
-  prove decoder.positions_of(terms_of(changes, ignored)) == positions_of(changes)
   prove every change in changes { term_of(change, ignored).amount != 0 } by {
     a_change_has_an_amount(change, ignored)
   }
@@ -241,7 +239,6 @@ proof fn dividing_by_the_weight(
   spec amount = change.now - change.was
   claim (amount - difference) % prime == 0
 
-  congruent_products(amount, amount, weight, exact_weight(ignored, change.position))
   field.no_zero_divisors(amount - difference, weight)
 }
 
@@ -254,6 +251,5 @@ proof fn ignored_changes_leave_no_terms(changes: [Change], ignored: [Position], 
   if changes.size > 0 {
     earlier = changes[..changes.size - 1]
     ignored_changes_leave_no_terms(earlier, ignored, j)
-    prove terms_of(changes, ignored)[..earlier.size] == terms_of(earlier, ignored)
   }
 }

@@ -117,31 +117,3 @@ proof fn pieces_join(sums: [Element], image: [u8], piece: Piece, joined: [Elemen
     prove (piece.sums.get(i - first) else 0) == share_at(layout, piece.bytes, image.size, i) % prime
   }
 }
-
-proof fn shares_make_a_block(sums: [Element], layout: Layout, image: [u8], block: Int) {
-  spec count = layout.sums_per_block
-
-  require block >= 0, (block + 1) * count <= sums.size, are_shares(sums, layout, image, 0)
-
-  spec block_sums = sums[block * count..(block + 1) * count]
-  claim are_sums_of(block_sums, layout.block_of(image, block), 0)
-
-  prove every j, sum in block_sums {
-    sum == exact_sum(layout.block_of(image, block), 0, j + 1) % prime
-  } by {
-    prove sum == sums[block * count + j]
-  }
-}
-
-proof fn shares_make_a_signature(signature: Signature, image: [u8]) {
-  require signature.image_size == image.size, are_shares(signature.sums, signature.layout, image, 0)
-
-  claim signature.is_of(image)
-
-  layout = signature.layout
-  prove every block in 0..layout.block_count(image.size) {
-    are_sums_of(signature.block_sums(block), layout.block_of(image, block), 0)
-  } by {
-    shares_make_a_block(signature.sums, layout, image, block)
-  }
-}
