@@ -16,6 +16,8 @@ pub data Unlocated { first_block: Size, block_count: Size, at_least: Size }
 
 pub type Finding = located(block: Size, changes: List<Change>) | unlocated(Unlocated)
 
+// ## The rules
+
 pub spec fn Finding.first_block(self) -> Int {
   match self {
     :located(block, _) => block
@@ -85,6 +87,8 @@ pub spec fn are_findings_of(
         == any finding in findings { finding.covers(block) }
     }
 }
+
+// ## The code
 
 // `finished` is the blocks before the ledger's next one, and `held` is the start of that.
 pub type Locator {
@@ -268,6 +272,8 @@ pub fn located_ranges(findings: [Finding], layout: Layout) -> List<Range> {
 
   located
 }
+
+// ## The promises
 
 // Whether these are just the changed bytes of a block that aren't ignored, with their true values.
 pub spec fn are_true_changes(

@@ -213,9 +213,11 @@ fn check(image: Path?, signature_path: Path, ignored: [Range], locates: Bool) ->
 
   // Changes are located against that signature too, and with those ranges.
   claim before sum_image(_, _, _, finder) {
-    if finder is some(given) {
-      given.ignored == ignored and any load_signature(_) returned signed { given.signed == signed }
-    }
+    (finder is not none) == locates
+      and if finder is some(given) {
+        given.ignored == ignored
+          and any load_signature(_) returned signed { given.signed == signed }
+      }
   }
 
   // Only a comparison can pass an image, and it's the one that's printed.
@@ -316,7 +318,8 @@ spec fn is_unchanged(start: io.Stat, now: io.Stat) -> Bool {
   (start.size, start.modified) == (now.size, now.modified)
 }
 
-// Sums an image, and fails if it's a regular file that changes meanwhile.
+// Sums an image, and fails if it's a regular file that changes meanwhile. A locator gets the same
+// bytes, so the image is only read once.
 fn read_image(
   image: Path?,
   layout: Layout,
@@ -324,6 +327,10 @@ fn read_image(
   take finder: Locator? = none,
 ) -> Reading {
   proved require if finder is some(fresh) { fresh.signed.layout == layout and fresh.has_seen([]) }
+
+  claim if succeeds {
+    any sum_image(_, _, _, _) returned scan { result.scan == scan }
+  }
 
   // A file is looked at before it's read. A regular one is looked at afterward too, as is its name.
   claim before io.stdin() { open_image returned none }
@@ -443,7 +450,7 @@ fn Progress.add(edit self, next: Summed) {
 
   @builder.add(next.piece)
   if edit @finder is some(finder) {
-    finder.add(@builder, next.bytes else panic("the bytes were kept"))
+    finder.add(@builder, next.bytes else panic("a locator's bytes are always kept"))
   }
 }
 
