@@ -1,5 +1,11 @@
 # Notes
 
+## Open question
+- Should `--ignore` be able to read its ranges from a file? The suggestion is one argument, as the
+  ticket words it, and Linux refuses one of over 128K, which is some 10,000 scattered bytes. For now
+  the user has to cut a longer one into several `--ignore` options, and all of them together have to
+  fit a command line, which is usually 2M.
+
 ## Rules that must always hold
 1. An image that changed only in the bytes that I ignore is never said to differ.
 2. If no more of a block's other bytes changed than it has sums left, I'm told that it differs.

@@ -2,6 +2,7 @@
 
 Makes a compact signature of a file, such as a firmware image, that can still verify it after you
 name bytes to ignore. You needn't know those bytes when you sign, or have the original when you check.
+If only a few bytes changed, it can also show you which, and what they were.
 
 Build it with `stet release -o out/blindsum`, and put out/ on your PATH.
 
@@ -13,7 +14,13 @@ $ blindsum check firmware.bin firmware.sig
 block 0 (0x0-0xffff): differs, 64 of 64 sums left
 blocks 1-4 (0x10000-0x4687d): agree, 64 of 64 sums left in each
 DIFFERS: changes found in 1 of 5 blocks
-$ blindsum check firmware.bin firmware.sig --ignore 0x100+8
+$ blindsum check firmware.bin firmware.sig --locate
+block 0 (0x0-0xffff): differs, 64 of 64 sums left
+blocks 1-4 (0x10000-0x4687d): agree, 64 of 64 sums left in each
+changed 0x100-0x107 (8 bytes in block 0): was 39 0a 39 30 0a 39 31 0a, now 53 4e 2d 31 32 33 34 35
+to ignore the located bytes, add: --ignore 0x100-0x107
+DIFFERS: changes found in 1 of 5 blocks
+$ blindsum check firmware.bin firmware.sig --ignore 0x100-0x107
 ignored 0x100-0x107 (8 bytes in block 0): used 8 sums
 block 0 (0x0-0xffff): agrees, 56 of 64 sums left
 blocks 1-4 (0x10000-0x4687d): agree, 64 of 64 sums left in each
@@ -37,12 +44,15 @@ With `-o /dev/stdout` it prints the signature, to a pipe or an empty file, and a
 then leave part of one. It refuses to print to a file that isn't empty, as by `>> old.sig`.
 With the defaults, a signature is 0.4% of the image's size.
 - `-s`, `--sums N`: the sums for each block, from 1 to 65535, and no more than the block's size. The
-  default is 64. Choose more than the number of bytes that anyone will ignore in one block.
+  default is 64. Choose more than the number of bytes that anyone will ignore in one block. To
+  locate changes, sign with twice as many sums as the bytes to be found in a block, on top of one
+  for each that's ignored.
 - `-b`, `--block-size SIZE`: up to 128M. The default is 64K, which is 65,536 bytes.
 
 `blindsum check IMAGE SIGNATURE` compares an image with a signature.
 - `-i`, `--ignore RANGES`: a position (`0x1f0`), the first and last (`0x100-0x10f`), or the first
   and a length (`256+16`). Positions count from 0. Use commas, or repeat the option, for several.
+- `-l`, `--locate`: also show which bytes changed, and what they were. See below.
 
 If the image is a regular file, named or on standard input, and its size or modification time
 changes while it's read, both commands say so and exit with 2. There's then no report, and `--out`
@@ -64,6 +74,31 @@ each of `--sums`. With the defaults, a cached 1 GiB image takes 0.3 s on four co
 0.6 s with AVX2. More sums take proportionally longer, and blocks under 1K are slower too. Each
 ignored byte takes a pass over its block's sums, which comes to 3.5 s for a block at the limit.
 
+## Locating changes
+If a block that differs has r sums left, `--locate` can find up to t = r/2 changed bytes in it,
+rounded down, apart from ignored ones. That's 32 with the defaults. The block is located if other
+values for t or fewer of those bytes would make it agree. Otherwise none of its bytes is listed:
+
+    not located in block 2: at least 33 bytes changed
+
+Locating uses up no sums, and only adds lines before the verdict. A located block still differs,
+until you add the suggested `--ignore` to any that you already gave. Linux refuses an argument of
+over 128K, so cut a suggestion of more than some 10,000 ranges into several `--ignore` options.
+
+It has two limits:
+- More than t changes can be made to look like fewer, though that's very unlikely by accident.
+- A field's bytes that happen to equal the original's aren't listed, so the next unit may need a
+  wider range.
+
+The image is still read once, as a stream. Locating holds one block in memory, a few MB of what's
+being read, and about 150 bytes for each byte that it locates, until the report is printed.
+
+With the defaults, it takes up to 0.6 ms for each block that differs, on one core with AVX-512, or
+0.8 ms with AVX2. So 1 GiB with a few changed blocks takes about as long as a plain check, and
+64 MiB in which every block differs takes under a second. A block's time grows with its size times
+the bytes that changed, up to t. A block of 128M with 64 sums takes up to 1.2 s, and finding 32,767
+bytes in one of 128K takes about 20 s.
+
 ## How it works
 The field is the integers modulo the prime p = 2013265921. The byte b[i] at position i of a block
 has the point x[i] = 1234567895^i, and the block's sums, for j from 1 to N, are
@@ -75,9 +110,13 @@ position i, replace each D[j] with D[j+1] - x[i] * D[j]. That cancels whatever h
 leaves one sum fewer. The block agrees if all that remain are 0. The file's format is at the top of
 src/signature_file.stet.
 
+The sums that remain are the syndromes of a Reed-Solomon code. To locate changes, the
+Berlekamp-Massey algorithm finds the shortest recurrence that they follow. Its polynomial's roots are
+the changed bytes' points, and the sums then give each change's size.
+
 ## What's proved, and what's tested
 The proofs are about the code that the commands run, for any image, settings and ranges. They cover
-the calls that finish: only the vector code and the two parsers are also proved not to crash.
+the calls that finish: only the vector code for sums and the two parsers are also proved not to crash.
 
 **Verdicts** (`compare` and `image_verdict_is_right`, in src/comparison.stet), for an image of the
 signed size:
@@ -85,6 +124,17 @@ signed size:
 - If other bytes of a block changed, and no more of them than it has sums left, both are.
 - A block is unchecked exactly when it has no sums left, and then the image doesn't agree.
 - The number in "any change to up to N bytes" is the fewest sums that any block has left.
+
+**Locating** (`findings_are_true` and `the_suggestion_works`, in src/locator.stet), for an image of
+the signed size, however it's cut into pieces:
+- If from 1 to t of a block's bytes changed, apart from ignored ones, just those are found, with
+  their true old and new values. If a block isn't located, more than t changed.
+- Just the blocks that differ are located or said not to be, each once and in order. One is located
+  exactly when other values for t or fewer of its bytes, none of them ignored, would make it agree.
+  That the values which are found do so is checked on every call.
+- The suggested ranges name just the located bytes. Whatever the image, adding them makes each
+  located block agree, and leaves every other block's verdict and sums left as they were.
+- Putting all that into lines is only tested.
 
 **Ranges and costs** (src/ranges.stet and src/ledger.stet):
 - Each range that you type is read as just the bytes that it names, and none is dropped.
@@ -112,6 +162,8 @@ signed size:
   before it gives a verdict. Its exit code is then 0 just if that's "agrees", and 1 just if
   it's "differs". If either command fails, the code is 2.
 - The report prints those verdicts, costs and sums left, and that N.
+- `--locate` works on the bytes that are summed, with the same signature and ranges. The comparison,
+  and so the verdict and costs, are made without it, and it only adds text before the verdict's line.
 - `sign` changes files only by saving a whole signature at `--out`, and succeeds only if it has.
 - After the reading and before that save, it has found no device at `--out`, and no file but an
   empty one or one with a signature's header and size. A file that arrives later isn't covered.
@@ -130,6 +182,7 @@ Only tested:
   from the image that it names.
 - The rest of the report: its offsets in hex, the blocks that it lists for an exclusion, its notes
   on repeated and unpaid bytes, and its counts of blocks.
+- The lines that `--locate` adds: their words and numbers, and which bytes or blocks share one.
 - Error messages, exit code 3, and that good input isn't refused with exit code 2.
 - That `sign` keeps an image that's piped in from `--out`, and that it saves all of a signature or
   none of it, even if the power fails, unless it's printing it.
