@@ -2,7 +2,6 @@
 // ever worked out at the point of a position.
 part proofs/polynomial
 
-import arrays
 import ./blind { Position, are_rising }
 import ./field { Element, congruent_products, exact_point, prime, radix, reduce }
 import ./proofs/points
@@ -94,7 +93,10 @@ inline fn values_at(
     }
   }
 
-  arrays.map(values, n => u32(remainder(n)))
+  var reduced = values
+  for k in 0..lanes { reduced[k] = remainder(values[k]) }
+
+  reduced
 }
 
 fn first_points() -> [Element; lanes] {
