@@ -97,7 +97,7 @@ With the defaults, it takes up to 0.6 ms for each block that differs, on one cor
 0.8 ms with AVX2. So 1 GiB with a few changed blocks takes about as long as a plain check, and
 64 MiB in which every block differs takes under a second. A block's time grows with its size times
 the bytes that changed, up to t. A block of 128M with 64 sums takes up to 1.2 s, and finding 32,767
-bytes in one of 128K takes about 20 s.
+bytes in one of 128K takes about 30 s.
 
 ## How it works
 The field is the integers modulo the prime p = 2013265921. The byte b[i] at position i of a block
@@ -111,12 +111,13 @@ leaves one sum fewer. The block agrees if all that remain are 0. The file's form
 src/signature_file.stet.
 
 The sums that remain are the syndromes of a Reed-Solomon code. To locate changes, the
-Berlekamp-Massey algorithm finds the shortest recurrence that they follow. Its polynomial's roots are
-the changed bytes' points, and the sums then give each change's size.
+Berlekamp-Massey algorithm finds the shortest recurrence that they follow. Its polynomial's roots
+are the changed bytes' points, and the sums then give each change's size.
 
 ## What's proved, and what's tested
 The proofs are about the code that the commands run, for any image, settings and ranges. They cover
-the calls that finish: only the vector code for sums and the two parsers are also proved not to crash.
+the calls that finish: only the vector code for sums and the two parsers are also proved not to
+crash.
 
 **Verdicts** (`compare` and `image_verdict_is_right`, in src/comparison.stet), for an image of the
 signed size:
