@@ -1,10 +1,11 @@
 # Notes
 
 ## Open question
-- Should `--ignore` be able to read its ranges from a file? The suggestion is one argument, as the
-  ticket words it, and Linux refuses one of over 128K, which is some 10,000 scattered bytes. For now
-  the user has to cut a longer one into several `--ignore` options, and all of them together have to
-  fit a command line, which is usually 2M.
+- Is this the right answer where whole words would break rule 11? They can use up a located block's
+  last sum, which leaves it unchecked. If the block size isn't a multiple of `--word`, they can also
+  reach into a block that wasn't located, and cost it sums. The ticket doesn't mention either, so
+  rule 11 wins: in just those blocks, the suggestion names only the located bytes. The report has no
+  line to say so, since the ticket gives none. Should it have one?
 
 ## Rules that must always hold
 1. An image that changed only in the bytes that I ignore is never said to differ.
@@ -28,6 +29,9 @@
 11. Whatever the image, adding the suggested `--ignore` makes every located block agree, and leaves
     each other block's result as it was.
 12. `--locate` never changes a verdict, a cost or the exit code.
+13. With any `--word`, the suggestion names every located byte.
+14. A valid `--word` never changes a verdict, a cost, the exit code, or which bytes are shown as
+    changed.
 
 ## Other rules
 - An unchecked block isn't a success. It gives exit code 3, even if all of its bytes are ignored.
@@ -45,6 +49,10 @@
   image and aren't ignored, would make it agree. Otherwise none of its bytes is listed.
 - A run of changed bytes ends at a block's end, but the suggested `--ignore` joins neighbors across
   it. The suggestion leaves out the ranges that were already given.
+- With `--word`, each block gets either all of its share of the words or just its located bytes,
+  whatever its neighbors get. Its share includes any part of a word whose located byte is in another
+  block. A block that's already unchecked has nothing to lose, so it gets its share.
+- `--word 1` without `--locate` is refused, like any other `--word`.
 - Neighboring blocks that aren't located share a line if their "at least" is the same, even if their
   sums left aren't.
 - A file at `--out` counts as an older signature if it has a valid header and just the size that the
