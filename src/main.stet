@@ -229,7 +229,9 @@ fn check(image: Path?, signature_path: Path, ignored: [Range], locates: Bool) ->
   claim if succeeds {
     any read_image(_, _, _, finder) returned reading {
       (finder is not none) == locates and every comparison.compare(_, _, _) returned found {
-        io.printed() == report.describe(found, reading.scan.findings).bytes
+        findings = reading.scan.findings
+        suggested = locator.located_ranges(findings, found.layout)
+        io.printed() == report.describe(found, findings, suggested).bytes
       }
     }
   }
@@ -259,7 +261,8 @@ fn check(image: Path?, signature_path: Path, ignored: [Range], locates: Bool) ->
   }
 
   found = comparison.compare(signed, seen, ignored)
-  io.write_stdout(report.describe(found, scan.findings))
+  suggested = locator.located_ranges(scan.findings, found.layout)
+  io.write_stdout(report.describe(found, scan.findings, suggested))
   found.verdict()
 }
 

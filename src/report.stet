@@ -7,18 +7,21 @@ import ./ranges { Range }
 import ./repair { Change }
 import ./signature { Layout }
 
-pub fn describe(found: Comparison, findings: [Finding]) -> Text {
-  // Each exclusion and each run has one line. Findings only add lines, just before the verdict.
+pub fn describe(found: Comparison, findings: [Finding], suggested: [Range]) -> Text {
+  // Each exclusion and each run has one line. Findings and a suggestion only add lines of their
+  // own, just before the verdict.
   claim result.bytes
     == found.exclusions.flat_map(exclusion => "{exclusion_line(found, exclusion)}\n".bytes)
       + found.runs.flat_map(run => "{run_line(found, run)}\n".bytes)
       + location_lines(found.layout, findings).bytes
+      + suggestion_line(suggested).bytes
       + "{verdict_line(found)}\n".bytes
 
   var text = ""
   for exclusion in found.exclusions { text.add("{exclusion_line(found, exclusion)}\n") }
   for run in found.runs { text.add("{run_line(found, run)}\n") }
   text.add(location_lines(found.layout, findings))
+  text.add(suggestion_line(suggested))
   text.add("{verdict_line(found)}\n")
   text
 }
@@ -100,8 +103,6 @@ fn location_lines(layout: Layout, findings: [Finding]) -> Text {
     }
   }
 
-  located = locator.located_ranges(findings, layout)
-  if not located.is_empty() { text.add("{suggestion_line(located)}\n") }
   text
 }
 
@@ -132,8 +133,11 @@ fn unlocated_line(run: Unlocated) -> Text {
   "not located in {place}: at least {counted(run.at_least, "byte")} changed{in_each}"
 }
 
-fn suggestion_line(located: [Range]) -> Text {
-  "to ignore the located bytes, add: --ignore {located.map(range => "{range}").join(",")}"
+fn suggestion_line(suggested: [Range]) -> Text {
+  claim if suggested.is_empty() { result == "" }
+
+  if suggested.is_empty() { return "" }
+  "to ignore the located bytes, add: --ignore {suggested.map(range => "{range}").join(",")}\n"
 }
 
 fn verdict_line(found: Comparison) -> Text {

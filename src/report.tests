@@ -8,7 +8,7 @@ fn described(original: Str, image: Str, ignored: Str) -> List<Text> {
     ignored.words().map(word => ranges.parse(word)),
   )
 
-  describe(result, []).lines().map(line => "{line}")
+  describe(result, [], []).lines().map(line => "{line}")
 }
 
 test "an image that agrees" {
@@ -51,6 +51,10 @@ fn located(block: Size, positions: [Int]) -> Finding {
   :located(block, positions.map(position => Change { position, was: u8(position), now: 0xfe }))
 }
 
+fn added_lines(layout: Layout, findings: [Finding]) -> Text {
+  location_lines(layout, findings) + suggestion_line(locator.located_ranges(findings, layout))
+}
+
 test "a run of changes ends with its block, but the suggested range goes on" {
   findings = [
     located(0, [0, 2, 3]),
@@ -60,7 +64,7 @@ test "a run of changes ends with its block, but the suggested range goes on" {
     located(6, [2]),
   ]
 
-  expect location_lines(Layout { block_size: 4, sums_per_block: 4 }, findings) == """
+  expect added_lines(Layout { block_size: 4, sums_per_block: 4 }, findings) == """
     changed 0x0 (1 byte in block 0): was 00, now fe
     changed 0x2-0x3 (2 bytes in block 0): was 02 03, now fe fe
     changed 0x4 (1 byte in block 1): was 00, now fe
@@ -74,6 +78,6 @@ test "a run of changes ends with its block, but the suggested range goes on" {
 
 test "nothing is suggested if no byte was located" {
   findings: List<Finding> = [:unlocated(Unlocated { first_block: 0, block_count: 1, at_least: 2 })]
-  expect location_lines(Layout { block_size: 4, sums_per_block: 3 }, findings)
+  expect added_lines(Layout { block_size: 4, sums_per_block: 3 }, findings)
     == "not located in block 0: at least 2 bytes changed\n"
 }
