@@ -25,6 +25,21 @@ pub fn add_byte(edit ranges: List<Range>, at: Size) {
   }
 }
 
+// Answers questions about rising positions in one pass over some ranges, which may overlap.
+pub type Cursor { sorted: List<Range>, next: Size = 0 }
+
+pub fn Cursor.new(ranges: [Range]) -> Cursor {
+  Cursor { sorted: ranges.sorted_by(range => range.start) }
+}
+
+// Returns the first byte from `at` on that's in one of the ranges.
+pub fn Cursor.first_from(edit self, at: Size) -> Size? {
+  while @next < @sorted.size and @sorted[@next].end <= at { @next += 1 }
+  max((try @sorted.get(@next)).start, at)
+}
+
+pub fn Cursor.has(edit self, at: Size) -> Bool { @first_from(at) == at }
+
 pub table Invalid | message: Str {
   malformed       | "expected POSITION, FIRST-LAST or FIRST+LENGTH, in decimal or in hex with 0x"
   leading_zero    | "write 0x before a hex number, and no 0 before a decimal one"

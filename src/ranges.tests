@@ -18,3 +18,16 @@ test "mistakes are refused" {
 }
 
 test "a range that's printed can be read back" (range: Range) { expect parse("{range}") == range }
+
+test "a cursor finds the next byte, in ranges that overlap and aren't in order" (
+  spans: List<(u8, u8)>,
+  places: List<u8>,
+) {
+  named = spans.map(((start, more)) => Range { start, end: Int(start) + 1 + more % 20 })
+  var cursor = Cursor(named)
+  for at in places.sorted() {
+    later = named.filter(range => range.end > at).map(range => max(range.start, Size(at)))
+    expect cursor.first_from(at) == later.min()
+    expect cursor.has(at) == named.any(range => range.start <= at < range.end)
+  }
+}
