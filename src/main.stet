@@ -11,6 +11,7 @@ import ./ranges { Range }
 import ./report
 import ./signature { BlockSize, Builder, Layout, Piece, Signature, Summer }
 import ./signature_file
+import ./suggestion { WordSize, suggest }
 import ./sums
 
 // Makes checksums that still work when you later name bytes to ignore.
@@ -27,10 +28,14 @@ data SignOptions {
 data CheckOptions {
   ignore: List<Text>,  // bytes to disregard, as in 0x1f0,0x100-0x10f,256+16
   locate: Bool,        // show which bytes changed, and what they were
-}
+  word: WordSize?,     // with --locate, suggest whole words of 1, 2, 4, 8 or 16 bytes
+} where locate or word is none, "--word needs --locate"
 
 Command is cli.Cli
-CheckOptions is cli.Cli { ignore as "-i --ignore RANGES", locate as "-l --locate" }
+
+CheckOptions is cli.Cli {
+  ignore as "-i --ignore RANGES", locate as "-l --locate", word as "-w --word N"
+}
 
 SignOptions is cli.Cli {
   out as "-o --out SIGNATURE", sums as "-s --sums N", block_size as "-b --block-size SIZE"
@@ -193,7 +198,13 @@ fn refuse_to_destroy_source(signed: Signature, out: Path) {
   }
 }
 
-fn check(image: Path?, signature_path: Path, ignored: [Range], locates: Bool) -> Verdict {
+fn check(
+  image: Path?,
+  signature_path: Path,
+  ignored: [Range],
+  locates: Bool,
+  word_size: WordSize,
+) -> Verdict {
   claim never uses files except [files.read]
   claim before open_image(opened) { opened == image }
 
@@ -230,7 +241,7 @@ fn check(image: Path?, signature_path: Path, ignored: [Range], locates: Bool) ->
     any read_image(_, _, _, finder) returned reading {
       (finder is not none) == locates and every comparison.compare(_, _, _) returned found {
         findings = reading.scan.findings
-        suggested = locator.located_ranges(findings, found.layout)
+        suggested = suggest(findings, found.layout, found.image_size, ignored, word_size)
         io.printed() == report.describe(found, findings, suggested).bytes
       }
     }
@@ -261,7 +272,7 @@ fn check(image: Path?, signature_path: Path, ignored: [Range], locates: Bool) ->
   }
 
   found = comparison.compare(signed, seen, ignored)
-  suggested = locator.located_ranges(scan.findings, found.layout)
+  suggested = suggest(scan.findings, found.layout, found.image_size, ignored, word_size)
   io.write_stdout(report.describe(found, scan.findings, suggested))
   found.verdict()
 }
@@ -521,9 +532,10 @@ fn holds(fact: ProofOnly<Bool>) {
 fn run(command: Command) -> u8 {
   // A check exits with 0 only if the image agrees, and with 1 only if it differs.
   claim if succeeds and command is :check(image, signature, options) {
-    any check(checked, against, ignored, locates) returned verdict {
+    any check(checked, against, ignored, locates, word_size) returned verdict {
       checked == image.path()
         and locates == options.locate
+        and word_size == (options.word else 1)
         and against == signature.path()
         and are_ranges_of(items_of(options.ignore), ignored)
         and (result == 0) == (verdict == :agrees)
@@ -543,8 +555,10 @@ fn run(command: Command) -> u8 {
       sign(image.path(), options.out.path(), chosen_layout(options))
       0
     }
-    :check(image, signature, options) =>
-      exit_code(check(image.path(), signature.path(), chosen_ranges(options), options.locate))
+    :check(image, signature, options) => {
+      ignored = chosen_ranges(options)
+      exit_code(check(image.path(), signature.path(), ignored, options.locate, options.word else 1))
+    }
   }
 }
 

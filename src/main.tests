@@ -392,6 +392,130 @@ test "--locate isn't taken in by changes that look like one that's impossible" w
   })
 }
 
+const program = "code:0123456789abcdefghijklmnopqrstuvwxyz-ABCDEFGHIJKLMNend000"
+
+fn with_signed_fields(scene: fn()) {
+  with_tool(() => {
+    write_file("fw", "FW10000000000000000000000000000000000000{program}")
+    write_file("unit", "FW10070004000000000200000000000000000000{program}")
+    expect run_command("sign fw -o fw.sig -b 32 -s 24") == CommandResult {}
+    scene()
+  })
+}
+
+test "--word suggests whole words, which fit the next unit too" with scenarios {
+  with_signed_fields(() => {
+    expect run_command("check unit fw.sig --locate --word 4") == CommandResult {
+      exit_code: 1,
+      stdout: """
+        block 0 (0x0-0x1f): differs, 24 of 24 sums left
+        blocks 1-3 (0x20-0x65): agree, 24 of 24 sums left in each
+        changed 0x5 (1 byte in block 0): was 30, now 37
+        changed 0x9 (1 byte in block 0): was 30, now 34
+        changed 0x13 (1 byte in block 0): was 30, now 32
+        to ignore the located bytes, add: --ignore 0x4-0xb,0x10-0x13
+        DIFFERS: changes found in 1 of 4 blocks
+
+        """,
+    }
+
+    write_file("next", "FW10813500660000999000000000000000000000{program}")
+    expect run_command("check next fw.sig -l -w 4 --ignore 0x4-0xb,0x10-0x13") == CommandResult {
+      stdout: """
+        ignored 0x4-0xb (8 bytes in block 0): used 8 sums
+        ignored 0x10-0x13 (4 bytes in block 0): used 4 sums
+        block 0 (0x0-0x1f): agrees, 12 of 24 sums left
+        blocks 1-3 (0x20-0x65): agree, 24 of 24 sums left in each
+        AGREES: any change to up to 12 bytes of a block would have been caught, apart from ignored ones
+
+        """,
+    }
+  })
+}
+
+test "--word joins words across blocks, and stops at the image's end" with scenarios {
+  with_signed_fields(() => {
+    edge = "FW10000000000000000000000000005006000000{program.replace("end000", "end010")}"
+    expect run_command("check - fw.sig -l -w 16", input: edge) == CommandResult {
+      exit_code: 1,
+      stdout: """
+        blocks 0-1 (0x0-0x3f): differ, 24 of 24 sums left in each
+        block 2 (0x40-0x5f): agrees, 24 of 24 sums left
+        block 3 (0x60-0x65): differs, 24 of 24 sums left
+        changed 0x1e (1 byte in block 0): was 30, now 35
+        changed 0x21 (1 byte in block 1): was 30, now 36
+        changed 0x64 (1 byte in block 3): was 30, now 31
+        to ignore the located bytes, add: --ignore 0x10-0x2f,0x60-0x65
+        DIFFERS: changes found in 3 of 4 blocks
+
+        """,
+    }
+  })
+}
+
+test "--word leaves out ignored bytes, and blocks that aren't located" with scenarios {
+  with_signed_fields(() => {
+    patched = program.replace("jklmnopqrstuv", "#############")
+    write_file("mixed", "FW10070004000000000000000000000000000000{patched}")
+    expect run_command("check mixed fw.sig -l -w 8 -i 2+2,0xf") == CommandResult {
+      exit_code: 1,
+      stdout: """
+        ignored 0x2-0x3 (2 bytes in block 0): used 2 sums
+        ignored 0xf (1 byte in block 0): used 1 sum
+        block 0 (0x0-0x1f): differs, 21 of 24 sums left
+        block 1 (0x20-0x3f): agrees, 24 of 24 sums left
+        block 2 (0x40-0x5f): differs, 24 of 24 sums left
+        block 3 (0x60-0x65): agrees, 24 of 24 sums left
+        changed 0x5 (1 byte in block 0): was 30, now 37
+        changed 0x9 (1 byte in block 0): was 30, now 34
+        not located in block 2: at least 13 bytes changed
+        to ignore the located bytes, add: --ignore 0x0-0x1,0x4-0xe
+        DIFFERS: changes found in 2 of 4 blocks
+
+        """,
+    }
+  })
+}
+
+test "--word suggests just the bytes in a block that its words would leave unchecked"
+    with scenarios {
+  with_signed_fields(() => {
+    report = run_command("check unit fw.sig -l -w 16").stdout
+    expect report.contains("add: --ignore 0x5,0x9,0x13\n")
+    expect run_command("check unit fw.sig -i 0x5,0x9,0x13").exit_code == 0
+    expect run_command("check unit fw.sig -i 0x0-0x1f").exit_code == 3
+  })
+}
+
+test "--word 1 is the same as no --word" with scenarios {
+  with_signed_fields(() => {
+    expect run_command("check unit fw.sig {each("--word 1", "")} --locate") == CommandResult {
+      exit_code: 1,
+      stdout: """
+        block 0 (0x0-0x1f): differs, 24 of 24 sums left
+        blocks 1-3 (0x20-0x65): agree, 24 of 24 sums left in each
+        changed 0x5 (1 byte in block 0): was 30, now 37
+        changed 0x9 (1 byte in block 0): was 30, now 34
+        changed 0x13 (1 byte in block 0): was 30, now 32
+        to ignore the located bytes, add: --ignore 0x5,0x9,0x13
+        DIFFERS: changes found in 1 of 4 blocks
+
+        """,
+    }
+  })
+}
+
+test "--word is refused for any other size, and without --locate" with scenarios {
+  with_signed_fields(() => {
+    expect run_command("check unit fw.sig --locate --word {each(3, 0, -4, 12, 32)}")
+      == trouble("--word: must be 1, 2, 4, 8 or 16 (see --help)")
+    expect run_command("check unit fw.sig -l -w four")
+      == trouble("--word has to be an integer (see --help)")
+    expect run_command("check unit fw.sig --word {each(4, 1)}")
+      == trouble("--word needs --locate (see --help)")
+  })
+}
+
 fn is_location(line: Str) -> Bool {
   ["changed ", "not located in ", "to ignore the located "].any(start => line.starts_with(start))
 }
@@ -408,6 +532,25 @@ test "--locate only adds lines, whatever the image" (places: List<u8>, ignored: 
     located = run_command("check - sig -l{options}", input: image)
     others = located.stdout.lines().filter(line => not is_location(line))
     expect CommandResult { ..located, stdout: others.map(line => "{line}\n").join("") } == plain
+  })
+}
+
+fn without_suggestion(result: CommandResult) -> CommandResult {
+  others = result.stdout.lines().filter(line => not line.starts_with("to ignore the located "))
+  CommandResult { ..result, stdout: others.map(line => "{line}\n").join("") }
+}
+
+test "--word changes only the suggestion, whatever the image" (places: List<u8>, ignored: List<u8>)
+    with scenarios {
+  with_tool(() => {
+    var image = copy firmware.bytes
+    for place in places { image[place % image.size] = place }
+    options = ignored.first_items(8).map(at => " -i {at % 36}").join("")
+    write_file("sig", encoded(firmware, 11, 6))
+
+    by_byte = run_command("check - sig -l{options}", input: image)
+    by_word = run_command("check - sig -l -w {each(2, 4, 8, 16)}{options}", input: image)
+    expect without_suggestion(by_word) == without_suggestion(by_byte)
   })
 }
 
@@ -435,9 +578,10 @@ test "the suggested --ignore makes the located blocks agree, and changes no othe
     var image = copy firmware.bytes
     for place in places { image[place % image.size] = place }
     options = ignored.first_items(8).map(at => " -i {at % 35}").join("")
-    write_file("sig", encoded(firmware, 16, 6))
+    write_file("sig", encoded(firmware, each(16, 13), 6))  // Words can cross blocks of 13.
 
-    before = run_command("check - sig -l{options}", input: image).stdout
+    word = each("", " -w 2", " -w 4", " -w 16")
+    before = run_command("check - sig -l{word}{options}", input: image).stdout
     suggestion = before.cut_text("to ignore the located bytes, add: ").1?.cut('\n').0 else ""
     after = run_command("check - sig{options} {suggestion}", input: image).stdout
     for block in 0..3 {
