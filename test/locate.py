@@ -26,8 +26,8 @@ def check(image, *options):
 
 
 def new_lines(image, *options):
-    """Returns what --locate adds before the verdict, having checked that the rest is the same."""
-    code, plain = check(image, *options)
+    """Returns what --locate and its options add before the verdict, having checked the rest."""
+    code, plain = check(image)
     located_code, lines = check(image, "--locate", *options)
     assert (located_code, lines[: len(plain) - 1], lines[-1]) == (code, plain[:-1], plain[-1])
     return lines[len(plain) - 1 : -1]
@@ -54,7 +54,7 @@ def spelled(start, end):
     return hex(start) if end == start + 1 else f"{hex(start)}-{hex(end - 1)}"
 
 
-def expect_located(original, places, block_size):
+def expect_located(original, places, block_size, *options, suggested=None):
     image = changed(original, places)
     expected = []
     for start, end in runs(places, block_size):
@@ -63,12 +63,18 @@ def expect_located(original, places, block_size):
             f"changed {spelled(start, end)} ({size} in block {start // block_size}): "
             f"was {original[start:end].hex(' ')}, now {image[start:end].hex(' ')}"
         )
-    ranges = [spelled(start, end) for start, end in runs(places, len(image))]
-    assert new_lines(image) == expected + ["to ignore the located bytes, add: --ignore " + ",".join(ranges)]
+    ranges = [spelled(start, end) for start, end in runs(suggested or places, len(image))]
+    expected.append("to ignore the located bytes, add: --ignore " + ",".join(ranges))
+    assert new_lines(image, *options) == expected
 
     # Linux limits one argument to 128K.
-    options = ["--ignore=" + ",".join(ranges[i : i + 1000]) for i in range(0, len(ranges), 1000)]
-    assert check(image, *options)[0] == 0
+    ignores = ["--ignore=" + ",".join(ranges[i : i + 1000]) for i in range(0, len(ranges), 1000)]
+    assert check(image, *ignores)[0] == 0
+
+
+def words(places, word_size, image_size):
+    starts = {at - at % word_size for at in places}
+    return [at for start in starts for at in range(start, min(start + word_size, image_size))]
 
 
 def in_every_block(size, count):
@@ -87,6 +93,11 @@ expect_located(original, in_every_block(len(original), 32), BLOCK)
 for image in [changed(original, in_every_block(len(original), 33)), bytes(len(original))]:
     assert new_lines(image) == [f"not located in blocks 0-{BLOCK_COUNT - 1}: at least 33 bytes changed in each"]
 
+# Every block has room for 15 words of 4 bytes, and none for 15 words of 16.
+places = in_every_block(len(original), 15)
+expect_located(original, places, BLOCK, "--word", "4", suggested=words(places, 4, len(original)))
+expect_located(original, places, BLOCK, "--word", "16")
+
 # The largest block, and a short one after it.
 original = bytes((128 << 20) + 100)
 sign(original, "--block-size", "128M", "--sums", "8")
@@ -98,3 +109,10 @@ sign(original, "--block-size", "512K", "--sums", "4001")
 expect_located(original, rng.sample(range(len(original)), 2000), 512 << 10)
 sign(original, "--block-size", "7", "--sums", "2")
 expect_located(original, range(6, len(original), 8), 7)
+
+# Words that cross such blocks' ends.
+sign(original, "--block-size", "7", "--sums", "7")
+places = range(1, len(original), 8)
+located_blocks = {at // 7 for at in places}
+suggested = [at for at in words(places, 4, len(original)) if at // 7 in located_blocks]
+expect_located(original, places, 7, "--word", "4", suggested=suggested)
