@@ -26,19 +26,52 @@ pub fn add_byte(edit ranges: List<Range>, at: Size) {
 }
 
 // Answers questions about rising positions in one pass over some ranges, which may overlap.
-pub type Cursor { sorted: List<Range>, next: Size = 0 }
+// `asked` is the latest position, and the ranges before `next` have ended by then.
+pub type Cursor {
+  pub readonly sorted: List<Range>,
+  pub readonly asked: ProofOnly<Size> = proof_only(0),
+  next: Size = 0,
+}
+  claim every k, range in @sorted {
+    every i in 0..k { @sorted[i].start <= range.start }
+  }
+  claim @next <= @sorted.size and every i in 0..@next { @sorted[i].end <= @asked }
+
+pub spec fn Cursor.covers(self, at: Int) -> Bool {
+  any range in @sorted { range.start <= at < range.end }
+}
 
 pub fn Cursor.new(ranges: [Range]) -> Cursor {
+  claim result.asked == 0
+  claim every at: Size {
+    result.covers(at) == any range in ranges { range.start <= at < range.end }
+  }
+
   Cursor { sorted: ranges.sorted_by(range => range.start) }
 }
 
 // Returns the first byte from `at` on that's in one of the ranges.
 pub fn Cursor.first_from(edit self, at: Size) -> Size? {
+  proved require @asked <= at
+
+  claim @sorted == old @sorted and @asked == at
+  claim if result is some(first) { at <= first and @covers(first) }
+  claim every other: Size {
+    if at <= other and @covers(other) { result is some(first) and first <= other }
+  }
+
+  @asked = proof_only(at)
   while @next < @sorted.size and @sorted[@next].end <= at { @next += 1 }
   max((try @sorted.get(@next)).start, at)
 }
 
-pub fn Cursor.has(edit self, at: Size) -> Bool { @first_from(at) == at }
+pub fn Cursor.has(edit self, at: Size) -> Bool {
+  proved require @asked <= at
+
+  claim @sorted == old @sorted and @asked == at and result == @covers(at)
+
+  @first_from(at) == at
+}
 
 pub table Invalid | message: Str {
   malformed       | "expected POSITION, FIRST-LAST or FIRST+LENGTH, in decimal or in hex with 0x"

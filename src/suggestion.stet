@@ -1,12 +1,77 @@
 // Chooses the `--ignore` to suggest, which is the words that hold a located byte. Following it has
 // to make each located block agree and leave the others as they were, so in a block that has no
 // room for the words, it names just the located bytes.
-import ./ledger { Ledger }
+import ./comparison { order_is_ignored }
+import ./ledger { Ledger, is_named, sums_left }
 import ./locator { Finding }
 import ./ranges { Cursor, Range }
 import ./signature { Layout }
 
 pub type WordSize = Int where it is 1 | 2 | 4 | 8 | 16, "must be 1, 2, 4, 8 or 16"
+
+// ## The rules
+
+// Whether `words` names just those of the image's bytes that share a word with a located one.
+spec fn are_words_of(
+  words: [Range],
+  located: [Range],
+  word_size: WordSize,
+  image_size: Size,
+) -> Bool {
+  every at: Size {
+    is_named(words, at)
+      == (at < image_size and any range in located { shares_a_word(range, at, word_size) })
+  }
+}
+
+spec fn shares_a_word(range: Range, at: Int, word_size: WordSize) -> Bool {
+  any other in range.start..range.end { other / word_size == at / word_size }
+}
+
+spec fn is_located(findings: [Finding], block: Int) -> Bool {
+  any finding in findings { finding is :located(located, _) and located == block }
+}
+
+// Whether ignoring the words too would leave a located block a sum, or cost any other block none.
+spec fn has_room(
+  findings: [Finding],
+  layout: Layout,
+  ignored: [Range],
+  words: [Range],
+  block: Int,
+) -> Bool {
+  opaque
+
+  left = sums_left(ignored + words, layout, block)
+  if is_located(findings, block) { left > 0 } else { left == sums_left(ignored, layout, block) }
+}
+
+// Whether it names the located bytes, and wherever there's room, the rest of the words that isn't
+// ignored already.
+spec fn is_suggestion(
+  suggested: [Range],
+  findings: [Finding],
+  layout: Layout,
+  ignored: [Range],
+  located: [Range],
+  words: [Range],
+) -> Bool {
+  every at: Size {
+    is_named(suggested, at)
+      == (is_named(located, at)
+        or (is_named(words, at)
+          and not is_named(ignored, at)
+          and has_room(findings, layout, ignored, words, at / layout.block_size)))
+  }
+}
+
+spec fn are_inside(located: [Range], image_size: Size) -> Bool {
+  every at: Size {
+    if is_named(located, at) { at < image_size }
+  }
+}
+
+// ## The code
 
 pub fn suggest(
   findings: [Finding],
@@ -15,14 +80,36 @@ pub fn suggest(
   ignored: [Range],
   word_size: WordSize,
 ) -> List<Range> {
+  spec bytes = locator.located_ranges(findings, layout)
+  claim if are_inside(bytes, image_size) {
+    is_suggestion(
+      result,
+      findings,
+      layout,
+      ignored,
+      bytes,
+      whole_words(bytes, word_size, image_size),
+    )
+  }
+
   located = locator.located_ranges(findings, layout)
   if word_size == 1 or located.is_empty() { return located }
 
-  words = located.map(range => rounded_out(range, word_size, image_size))
+  words = whole_words(located, word_size, image_size)
   room = room_by_block(findings, layout, image_size, ignored, words)
   var in_words = Cursor(words), in_located = Cursor(located), in_ignored = Cursor(ignored)
   var suggested = List<Range>(), done: Size = 0
   while in_words.first_from(done) is some(at) {
+    invariant in_words.asked <= done and in_located.asked <= done and in_ignored.asked <= done
+    invariant every earlier: Size {
+      is_named(suggested, earlier)
+        == (earlier < done
+          and is_named(words, earlier)
+          and (is_named(located, earlier)
+            or (has_room(findings, layout, ignored, words, earlier / layout.block_size)
+              and not is_named(ignored, earlier))))
+    }
+
     if in_located.has(at) or (room[at / layout.block_size] and not in_ignored.has(at)) {
       ranges.add_byte(edit suggested, at)
     }
@@ -33,8 +120,18 @@ pub fn suggest(
   suggested
 }
 
-// The image's last word may be short.
+// The ranges may overlap, and the image's last word may be short.
+fn whole_words(located: [Range], word_size: WordSize, image_size: Size) -> List<Range> {
+  claim are_words_of(result, located, word_size, image_size)
+
+  located.map(range => rounded_out(range, word_size, image_size))
+}
+
 fn rounded_out(range: Range, word_size: WordSize, image_size: Size) -> Range {
+  claim every at: Size {
+    (result.start <= at < result.end) == (at < image_size and shares_a_word(range, at, word_size))
+  }
+
   Range {
     start: range.start - range.start % word_size,
     end: min(range.end.round_up(word_size), image_size),
@@ -49,14 +146,29 @@ fn room_by_block(
   ignored: [Range],
   words: [Range],
 ) -> List<Bool> {
+  claim result.size == layout.block_count(image_size)
+  claim every block, answer in result {
+    answer == has_room(findings, layout, ignored, words, block)
+  }
+
   var located = Set<Size>()
-  for finding in findings {
+  for i, finding in findings {
+    invariant every block: Size { located.has(block) == is_located(findings[..i], block) }
+
     if finding is :located(block, _) { located.add(block) }
   }
 
   var without = Ledger(layout, ignored), with_words = Ledger(layout, ignored + words)
   var room = List<Bool>()
   for block in 0..layout.block_count(image_size) {
+    invariant room.size == block and without.block == block and with_words.block == block
+    invariant every earlier, answer in room {
+      answer == has_room(findings, layout, ignored, words, earlier)
+    }
+
+    spec start = block * layout.block_size
+    proof order_is_ignored(without.ranges, ignored, start, start + layout.block_size)
+    proof order_is_ignored(with_words.ranges, ignored + words, start, start + layout.block_size)
     had = layout.sums_per_block - without.spend_sums().size
     left = layout.sums_per_block - with_words.spend_sums().size
     room.push(if located.has(block) { left > 0 } else { left == had })

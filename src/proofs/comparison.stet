@@ -1,7 +1,7 @@
 // The lemmas that take the proof about one block's sums to the image's bytes and the user's ranges.
 part of comparison
 
-proof fn order_is_ignored(sorted: [Range], given: [Range], from: Int, end: Int) {
+pub proof fn order_is_ignored(sorted: [Range], given: [Range], from: Int, end: Int) {
   require is_permutation(sorted, given)
 
   claim every at in from..end { is_named(sorted, at) == is_named(given, at) }
