@@ -345,9 +345,9 @@ pub proof fn findings_are_true(
   }
 }
 
-// The promise about the suggested `--ignore`, for any image and any signature. `compare` claims
-// that a block's result is its `verdict_on` and its `sums_left`.
-pub proof fn the_suggestion_works(
+// The promise about ignoring just the located bytes, for any image and any signature. `compare`
+// claims that a block's result is its `verdict_on` and its `sums_left`.
+pub proof fn ignoring_the_located_bytes_works(
   findings: [Finding],
   signed: Signature,
   seen: Signature,

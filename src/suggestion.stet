@@ -1,11 +1,16 @@
 // Chooses the `--ignore` to suggest, which is the words that hold a located byte. Following it has
 // to make each located block agree and leave the others as they were, so in a block that has no
 // room for the words, it names just the located bytes.
-import ./comparison { order_is_ignored }
+part proofs/suggestion
+
+import ./blind { Position }
+import ./comparison { order_is_ignored, verdict_on }
+import ./field { Element }
 import ./ledger { Ledger, is_named, sums_left }
 import ./locator { Finding }
 import ./ranges { Cursor, Range }
-import ./signature { Layout }
+import ./signature { Layout, Signature }
+import ./sums
 
 pub type WordSize = Int where it is 1 | 2 | 4 | 8 | 16, "must be 1, 2, 4, 8 or 16"
 
@@ -175,4 +180,69 @@ fn room_by_block(
   }
 
   room
+}
+
+// ## The promises
+
+// The promises about the suggested `--ignore`, for any image, signature and word size. `suggest`,
+// `whole_words` and `located_ranges` claim what this needs of the three lists of ranges.
+pub proof fn the_suggestion_works(
+  findings: [Finding],
+  signed: Signature,
+  seen: Signature,
+  image: [u8],
+  ignored: [Range],
+  word_size: WordSize,
+  located: [Range],
+  words: [Range],
+  suggested: [Range],
+  block: Size,
+) {
+  spec layout = signed.layout
+
+  require seen.layout == layout,
+    seen.is_of(image),
+    image.size == signed.image_size,
+    block < layout.block_count(image.size)
+  require locator.are_findings_of(findings, signed, ignored, image, layout.block_count(image.size))
+  require locator.are_located(located, findings, layout)
+  require are_words_of(words, located, word_size, image.size)
+  require if are_inside(located, image.size) {
+    is_suggestion(suggested, findings, layout, ignored, located, words)
+  }
+
+  // It names every located byte, and nothing that a check would refuse as past the image's end.
+  claim every at: Size {
+    if is_named(located, at) { is_named(suggested, at) }
+  }
+
+  claim are_inside(suggested, image.size)
+
+  // Following it makes a located block agree, and leaves any other as it was.
+  spec wider = ignored + suggested
+  spec verdict = verdict_on(signed, seen.block_sums(block), wider, block)
+  claim if is_located(findings, block) {
+    verdict == :agrees
+  } else {
+    verdict == verdict_on(signed, seen.block_sums(block), ignored, block)
+      and sums_left(wider, layout, block) == sums_left(ignored, layout, block)
+  }
+
+  locator.located_bytes_are_inside(findings, signed, ignored, image)
+  prove are_inside(located, image.size)
+  prove every at: Size {
+    if is_named(located, at) { is_named(words, at) }
+  }
+
+  joining_names_both(ignored, suggested)
+  joining_names_both(ignored, located)
+  joining_names_both(ignored, words)
+  locator.ignoring_the_located_bytes_works(findings, signed, seen, image, ignored, located, block)
+  naming_more(signed, seen.block_sums(block), ignored, wider, block)
+  naming_more(signed, seen.block_sums(block), ignored + located, wider, block)
+  if has_room(findings, layout, ignored, words, block) {
+    naming_more(signed, seen.block_sums(block), wider, ignored + words, block)
+  } else {
+    naming_more(signed, seen.block_sums(block), wider, ignored + located, block)
+  }
 }

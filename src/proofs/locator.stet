@@ -178,6 +178,24 @@ proof fn changes_are_inside_their_block(
   claim if finding.locates(layout, at) { at / layout.block_size == block and at < image.size }
 }
 
+pub proof fn located_bytes_are_inside(
+  findings: [Finding],
+  signed: Signature,
+  ignored: [Range],
+  image: [u8],
+) {
+  require image.size == signed.image_size
+  require are_findings_of(findings, signed, ignored, image, signed.layout.block_count(image.size))
+
+  claim every at: Size {
+    every finding in findings {
+      if finding.locates(signed.layout, at) { at < image.size }
+    }
+  } by {
+    changes_are_inside_their_block(finding, signed, ignored, image, at)
+  }
+}
+
 // `changes` is those of the block, or empty if it isn't located.
 proof fn only_its_own_bytes_are_suggested(
   findings: [Finding],
