@@ -151,6 +151,7 @@ fn undone(seen: [Element], changes: [Change], bytes: ProofOnly<List<u8>>) -> Lis
 
   var block_sums = copy seen
   for done, change in changes {
+    // The sums stay those of the bytes as they've been restored so far.
     invariant if are_sums_of(seen, bytes, 0) {
       are_sums_of(block_sums, restored(bytes, changes[..done]), 0)
     }

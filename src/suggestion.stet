@@ -167,9 +167,6 @@ fn room_by_block(
   var room = List<Bool>()
   for block in 0..layout.block_count(image_size) {
     invariant room.size == block and without.block == block and with_words.block == block
-    invariant every earlier, answer in room {
-      answer == has_room(findings, layout, ignored, words, earlier)
-    }
 
     spec start = block * layout.block_size
     proof order_is_ignored(without.ranges, ignored, start, start + layout.block_size)
@@ -236,13 +233,13 @@ pub proof fn the_suggestion_works(
 
   joining_names_both(ignored, suggested)
   joining_names_both(ignored, located)
-  joining_names_both(ignored, words)
   locator.ignoring_the_located_bytes_works(findings, signed, seen, image, ignored, located, block)
-  naming_more(signed, seen.block_sums(block), ignored, wider, block)
   naming_more(signed, seen.block_sums(block), ignored + located, wider, block)
   if has_room(findings, layout, ignored, words, block) {
+    // The suggestion costs the block no more than the words would.
     naming_more(signed, seen.block_sums(block), wider, ignored + words, block)
   } else {
+    // It costs no more than the located bytes do.
     naming_more(signed, seen.block_sums(block), wider, ignored + located, block)
   }
 }

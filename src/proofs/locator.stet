@@ -78,7 +78,6 @@ proof fn one_more_block(
 
   image = finished + bytes
   later_bytes_change_nothing(earlier, signed, ignored, finished, bytes, block)
-  prove signed.layout.block_of(image, block) == bytes
   if finding is some(:unlocated(next))
       and findings.size == earlier.size
       and earlier.last() is some(:unlocated(run))
