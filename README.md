@@ -53,6 +53,7 @@ With the defaults, a signature is 0.4% of the image's size.
 - `-i`, `--ignore RANGES`: a position (`0x1f0`), the first and last (`0x100-0x10f`), or the first
   and a length (`256+16`). Positions count from 0. Use commas, or repeat the option, for several.
 - `-l`, `--locate`: also show which bytes changed, and what they were. See below.
+- `-w`, `--word N`: with `--locate`, suggest ignoring whole words of N bytes. N is 1, 2, 4, 8 or 16.
 
 If the image is a regular file, named or on standard input, and its size or modification time
 changes while it's read, both commands say so and exit with 2. There's then no report, and `--out`
@@ -88,7 +89,27 @@ over 128K, so cut a suggestion of more than some 10,000 ranges into several `--i
 It has two limits:
 - More than t changes can be made to look like fewer, though that's very unlikely by accident.
 - A field's bytes that happen to equal the original's aren't listed, so the next unit may need a
-  wider range.
+  wider range. `--word` suggests one.
+
+With `--word N`, the suggestion names each word of N bytes that holds a located byte, apart from
+bytes that you already ignore. Words count from the image's first byte, and the last may be short.
+The rest of the report stays the same.
+
+```console
+$ blindsum check firmware.bin firmware.sig --locate --word 16
+block 0 (0x0-0xffff): differs, 64 of 64 sums left
+blocks 1-4 (0x10000-0x4687d): agree, 64 of 64 sums left in each
+changed 0x100-0x107 (8 bytes in block 0): was 39 0a 39 30 0a 39 31 0a, now 53 4e 2d 31 32 33 34 35
+to ignore the located bytes, add: --ignore 0x100-0x10f
+DIFFERS: changes found in 1 of 5 blocks
+```
+
+Each byte of a word costs a sum to ignore, and a block may have no room for that. The suggestion
+then names just the located bytes in that block, if there are any. That happens in two cases:
+- The block is located, and the words would use up all of its sums, which would leave it unchecked.
+  Choose a smaller N, or sign with more sums.
+- The block isn't located, and a neighbor's word would reach into it and cost it sums. That can't
+  happen if the block size is a multiple of N.
 
 The image is still read once, as a stream. Locating holds one block in memory, a few MB of what's
 being read, and about 150 bytes for each byte that it locates, until the report is printed.
@@ -126,16 +147,18 @@ signed size:
 - A block is unchecked exactly when it has no sums left, and then the image doesn't agree.
 - The number in "any change to up to N bytes" is the fewest sums that any block has left.
 
-**Locating** (`findings_are_true` and `the_suggestion_works`, in src/locator.stet), for an image of
-the signed size, however it's cut into pieces:
+**Locating** (`findings_are_true` in src/locator.stet, and `suggest` and `the_suggestion_works` in
+src/suggestion.stet), for an image of the signed size, however it's cut into pieces:
 - If from 1 to t of a block's bytes changed, apart from ignored ones, just those are found, with
   their true old and new values. If a block isn't located, more than t changed.
 - Just the blocks that differ are located or said not to be, each once and in order. One is located
   exactly when other values for t or fewer of its bytes, none of them ignored, would make it agree.
   That the values which are found do so is checked on every call.
-- The suggested ranges name just the located bytes. Whatever the image, adding them makes each
-  located block agree, and leaves every other block's verdict and sums left as they were.
-- Putting all that into lines is only tested.
+- The suggested ranges name every located byte. In each block that has room, they also name the rest
+  of those bytes' words, apart from ignored bytes. They name nothing else, and nothing past the end.
+- Whatever the image and `--word`, adding them makes each located block agree, and leaves every
+  other block's verdict and sums left as they were.
+- Putting all that into lines is only tested, as is that the ranges are in order and joined.
 
 **Ranges and costs** (src/ranges.stet and src/ledger.stet):
 - Each range that you type is read as just the bytes that it names, and none is dropped.
@@ -165,6 +188,8 @@ the signed size, however it's cut into pieces:
 - The report prints those verdicts, costs and sums left, and that N.
 - `--locate` works on the bytes that are summed, with the same signature and ranges. The comparison,
   and so the verdict and costs, are made without it, and it only adds text before the verdict's line.
+- `--word` changes only the suggestion's line. The verdicts, costs, exit code and bytes that are
+  shown as changed are all worked out without it.
 - `sign` changes files only by saving a whole signature at `--out`, and succeeds only if it has.
 - After the reading and before that save, it has found no device at `--out`, and no file but an
   empty one or one with a signature's header and size. A file that arrives later isn't covered.
@@ -180,7 +205,7 @@ every run.
 
 Only tested:
 - Reading the command line, other than the ranges' text, and that the bytes that are summed come
-  from the image that it names.
+  from the image that it names. That includes refusing a wrong `--word`.
 - The rest of the report: its offsets in hex, the blocks that it lists for an exclusion, its notes
   on repeated and unpaid bytes, and its counts of blocks.
 - The lines that `--locate` adds: their words and numbers, and which bytes or blocks share one.
