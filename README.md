@@ -137,79 +137,94 @@ are the changed bytes' points, and the sums then give each change's size.
 
 ## What's proved, and what's tested
 The proofs are about the code that the commands run, for any image, settings and ranges. They cover
-the calls that finish: only the vector code for sums and the two parsers are also proved not to
-crash.
+runs that finish. Only the code that works out sums in vectors, reads a range or decodes a signature
+is also proved not to crash.
 
 **Verdicts** (`compare` and `image_verdict_is_right`, in src/comparison.stet), for an image of the
 signed size:
 - If only bytes in your ranges changed, neither a block nor the image is said to differ.
-- If other bytes of a block changed, and no more of them than it has sums left, both are.
+- If other bytes of a block changed, and no more of them than it has sums left, both the block and
+  the image are said to differ.
 - A block is unchecked exactly when it has no sums left, and then the image doesn't agree.
 - The number in "any change to up to N bytes" is the fewest sums that any block has left.
 
 **Locating** (`findings_are_true` in src/locator.stet, and `suggest` and `the_suggestion_works` in
-src/suggestion.stet), for an image of the signed size, however it's cut into pieces:
+src/suggestion.stet), for an image of the signed size. Here t is half of a block's sums left,
+rounded down. The proofs cover what's found and suggested. The lines that print it are only tested.
 - If from 1 to t of a block's bytes changed, apart from ignored ones, just those are found, with
-  their true old and new values. If a block isn't located, more than t changed.
-- Just the blocks that differ are located or said not to be, each once and in order. One is located
-  exactly when other values for t or fewer of its bytes, none of them ignored, would make it agree.
-  That the values which are found do so is checked on every call.
-- The suggested ranges name every located byte. In each block that has room, they also name the rest
-  of those bytes' words, apart from ignored bytes. They name nothing else, and nothing past the end.
-- Whatever the image and `--word`, adding them makes each located block agree, and leaves every
-  other block's verdict and sums left as they were.
-- Putting all that into lines is only tested, as is that the ranges are in order and joined.
+  their true old and new values. If a block differs and isn't located, more than t changed.
+- Each block that differs is either located or said not to be, once and in order. No other block is.
+- A block that differs is located exactly when other values for t or fewer of its bytes, none of
+  them ignored, would make it agree. That the values which are found do so is checked on every call.
+- The suggested ranges name every located byte. With `--word`, they also name the rest of those
+  bytes' words, apart from ignored bytes, in each block that has room for them (see "Locating
+  changes"). They name nothing else, and nothing past the image's end.
+- Whatever the image and `--word`, ignoring those ranges too makes each located block agree, and
+  leaves every other block's verdict and sums left as they were.
 
 **Ranges and costs** (src/ranges.stet and src/ledger.stet):
 - Each range that you type is read as just the bytes that it names, and none is dropped.
-- A block's sums left are its sums, less one for each byte of it that you named, however often, down
-  to 0. While it has any left, just those bytes are ignored.
-- An exclusion costs one sum for each byte that it's the first to name, until that block's run out.
-  The costs add up to the sums that the blocks lost.
+- Each byte that you name costs its block one sum, however often you name it, until the block has
+  none left. While it has any left, just those bytes are ignored.
+- If ranges overlap, the one that starts earliest in the image pays for the bytes that they share.
+  The ranges' costs add up to the sums that the blocks lost.
 
 **Sums** (src/fast_sums.stet and src/signature.stet):
 - The vector code follows the formula above, and nothing in it overflows.
-- However the image is cut into pieces, they join into the same signature, with the formula's sums.
+- An image gets the same signature, with the formula's sums, however it's cut into pieces as it's
+  read.
 
 **Signature files** (src/signature_file.stet):
-- Decoding undoes encoding, and a file is accepted only if it's exactly in the format.
+- A signature reads back as it was written. A file is accepted only if it's exactly in the format.
 - A signature is refused if any one byte of it has changed, or if it's cut short or extended.
-- That's where the proof stops. Other damage is left to the file's CRC-32, which misses about one
-  random change in four billion. Damage to four neighboring bytes is tested.
+- Other damage is left to the file's CRC-32, which misses about one random change in four billion.
+  That it catches damage to four neighboring bytes is only tested.
 
-**The commands** (src/main.stet and src/report.stet):
-- Both sum every byte that they read, once and in order. Only `check` stops before the end, and only
-  if the image is too long. A failed read is never taken for the end.
-- If the image was opened as a regular file, neither command saves a signature or gives a verdict
-  unless it had the same size and time before and after the reading, as did any file at its name.
-- `check` writes no file. It says that an image of another size differs, and compares any other
-  before it gives a verdict. Its exit code is then 0 just if that's "agrees", and 1 just if
-  it's "differs". If either command fails, the code is 2.
-- The report prints those verdicts, costs and sums left, and that N.
-- `--locate` works on the bytes that are summed, with the same signature and ranges. The comparison,
-  and so the verdict and costs, are made without it, and it only adds text before the verdict's line.
-- `--word` changes only the suggestion's line. The verdicts, costs, exit code and bytes that are
-  shown as changed are all worked out without it.
-- `sign` changes files only by saving a whole signature at `--out`, and succeeds only if it has.
-- After the reading and before that save, it has found no device at `--out`, and no file but an
-  empty one or one with a signature's header and size. A file that arrives later isn't covered.
-- If `--out` counts as a stream, any file that it found there was empty, and it succeeds only if
-  that file then has just the signature's size. Which paths are streams is only tested.
-- What's at `--out` has also passed the test that it isn't the image. Whether that test is right is
+**Both commands** (src/main.stet):
+- They sum every byte that they read of the image, once and in order. Only `check` stops before the
+  end, and only if the image is too long. A failed read is never taken for the end.
+- If the image was opened as a regular file, there's no signature or verdict unless it had the same
+  size and time before and after the reading. So must any file that has its name by then.
+- If a command starts and then fails, as when a file can't be read, the exit code is 2.
+
+**`check`** (src/main.stet and src/report.stet):
+- It writes no file.
+- For an image of the signed size, the exit code is 0 exactly when it agrees, and 1 exactly when it
+  differs. The report prints the verdicts, costs, sums left and "up to N bytes" that are proved
+  above.
+- An image of another size differs, with exit code 1. The line that says so is only tested.
+- `--locate` works on the same bytes, signature and ranges as the check. It changes no verdict or
+  cost, and only adds text before the verdict's line.
+- `--word` changes only the suggestion's line, and so no verdict, cost or exit code, nor which bytes
+  are shown as changed.
+
+**`sign`** (src/main.stet):
+- It changes files only by saving a whole signature at `--out`, and succeeds only if it has.
+- It looks at `--out` between the reading and the save. It doesn't save if it finds a device, or a
+  file that's neither empty nor has a signature's header and size. A file that arrives after that
+  look isn't covered.
+- Nor does it save if it takes `--out` for the image itself. That it always recognizes the image is
   only tested.
+- It doesn't print a signature to a file that isn't empty, and succeeds only if that file then has
+  just the signature's size. Which paths are printed to, such as /dev/stdout, is only tested.
 
-The proofs take it on trust that Stet's reader delivers a file's bytes, that nobody changes a
-signature while it's read, or an image in one of the ways that go unnoticed, and that Stet's fold
-over several cores gives a plain loop's result. That the pieces come in order is also checked on
-every run.
+The proofs take these on trust:
+- Stet's reader delivers a file's bytes.
+- Nobody changes a signature while it's read, or an image in one of the ways that go unnoticed (see
+  "Commands").
+- Stet's way of sharing work among cores gives the same result as a plain loop. That the image's
+  pieces come back in order is also checked on every run.
 
 Only tested:
-- Reading the command line, other than the ranges' text, and that the bytes that are summed come
-  from the image that it names. That includes refusing a wrong `--word`.
-- The rest of the report: its offsets in hex, the blocks that it lists for an exclusion, its notes
-  on repeated and unpaid bytes, and its counts of blocks.
-- The lines that `--locate` adds: their words and numbers, and which bytes or blocks share one.
+- Reading the command line, other than the ranges' text. That includes signing with the `--sums` and
+  `--block-size` that you gave, and refusing wrong arguments with exit code 2.
+- That the bytes that are summed come from the image that you named, and that the step which reads
+  it hands back the sums and findings that it made.
+- The rest of the report: its offsets in hex, the blocks that it lists for a range, its notes on
+  bytes that were already ignored or had no sums left, and its counts of blocks.
+- The lines that `--locate` adds: their words and numbers, which bytes or blocks share one, and that
+  the suggested ranges are in order and joined.
 - Error messages, exit code 3, and that good input isn't refused with exit code 2.
-- That `sign` keeps an image that's piped in from `--out`, and that it saves all of a signature or
-  none of it, even if the power fails, unless it's printing it.
+- That `sign` doesn't replace a file that's piped in as the image.
+- That `sign` saves all of a signature or none of it, even if the power fails, unless it's printing.
 - That the built program's signatures match those of a separate version in Python.
