@@ -30,6 +30,11 @@ def shrink():
     os.truncate("image", 100)
 
 
+def move_and_append():
+    append()
+    os.rename("image", "moved")
+
+
 def contents(name):
     with open(name, "rb") as file:
         return file.read()
@@ -40,11 +45,11 @@ def bytes_read(process):
         return int(file.readline().removeprefix("rchar:"))
 
 
-def run_with_change(arguments, change):
+def run_with_change(arguments, change, stderr=subprocess.PIPE):
     """Returns the exit code and output, or None if the program was too quick to be caught."""
     make_image()
     with open("image", "rb") as image, subprocess.Popen(
-        [PROGRAM, *arguments], stdin=image, stdout=subprocess.PIPE, stderr=subprocess.PIPE
+        [PROGRAM, *arguments], stdin=image, stdout=subprocess.PIPE, stderr=stderr
     ) as process:
         # Neither wait reaps the process, so its count can be read even if it has ended.
         has_ended = os.WEXITED | os.WNOWAIT
@@ -78,3 +83,14 @@ for change in [append, overwrite, shrink]:
             message = f'blindsum: "{name}": the image changed while it was read\n'
             assert result == (2, b"", message.encode()), (change.__name__, arguments, result)
             assert contents("older.sig") == older
+
+# The image's file gets no message, even if it has lost its name by then.
+for operand in ["image", "-"]:
+    for _ in range(10):
+        with open("image", "ab") as log:
+            result = run_with_change(["sign", operand, "-o", "new.sig"], move_and_append, log)
+        if result:
+            break
+
+    assert result == (2, b"", None), (operand, result)
+    assert contents("moved") == bytes(SIZE) + b"xy", operand

@@ -1,14 +1,20 @@
 #!/usr/bin/env python3
 """Makes `sign` fail while its standard error leads to a real file, and looks at the files."""
+import itertools
 import os
+import pty
+import socket
 import subprocess
+import tempfile
 
+TOP = os.getcwd()
 SIGN = '"$PROGRAM" sign'
 FILES = {
-    "fw": b"".join(b"%d\n" % n for n in range(1, 50_001)),
+    "fw": b"firmware " * 10,
     "other.bin": b"another image",
     "old.sig": subprocess.check_output(f"echo older | {SIGN} - -o /dev/stdout", shell=True),
     "build.log": b"building\n",
+    "empty": b"",
 }
 
 
@@ -19,9 +25,14 @@ def contents(name):
 
 def run(script):
     """Runs a script on fresh files. Returns its exit code, its output and the files that changed."""
+    os.chdir(tempfile.mkdtemp(dir=TOP))
     for name, before in FILES.items():
         with open(name, "wb") as file:
             file.write(before)
+        os.link(name, f"hard-{name}")
+        os.symlink(name, f"soft-{name}")
+    os.symlink("loop", "loop")
+
     done = subprocess.run(script, shell=True, stdin=subprocess.DEVNULL, capture_output=True)
     changed = {name: contents(name) for name in FILES if contents(name) != FILES[name]}
     return done.returncode, done.stdout + done.stderr, changed
@@ -38,3 +49,53 @@ for arguments in [
 
 logged = {"build.log": b"building\nblindsum: --out is the image itself\n"}
 assert run(f"{SIGN} fw -o fw 2>> build.log") == (2, b"", logged)
+
+# Each way to give an image or an --out, as its argument, its redirection and the file that it means.
+# Some mean no file, and can't even be looked up.
+nowhere = [(path, "", None) for path in ["missing/x", "loop"]]
+images = nowhere + [
+    (argument.format(name), redirection.format(name), name)
+    for name in ["fw", "old.sig", "empty"]
+    for argument, redirection in [
+        ("{}", ""),
+        ("hard-{}", ""),
+        ("soft-{}", ""),
+        ("-", "< {}"),
+        ("-", "<> {}"),
+        ("/dev/stdin", "< {}"),
+        ("/dev/fd/4", "4< {}"),
+    ]
+]
+outs = nowhere + [
+    (argument.format(name), redirection.format(name), name)
+    for name in ["fw", "other.bin", "old.sig", "empty"]
+    for argument, redirection in [("soft-{}", ""), ("/dev/stdout", ">> {}"), ("/dev/fd/3", "3<> {}")]
+]
+
+# Whatever goes wrong, the message is left out if it would spoil a file, and is given otherwise.
+for (image, source, image_file), (out, target, out_file), settings in itertools.product(
+    images, outs, ["", "-b 32"]
+):
+    script = f"{SIGN} {image} -o {out} {settings} {source} {target}"
+    code, message, changed = run(script)
+    if code == 0:
+        continue
+    assert (code, message[:10], changed) == (2, b"blindsum: ", {}), script
+
+    for log in {image_file, out_file, "build.log"} - {None}:
+        is_kept = log == image_file or (log == out_file and FILES[log] != b"")
+        changed = {} if is_kept else {log: FILES[log] + message}
+        assert run(f"{script} 2>> {log}") == (2, b"", changed), (script, log)
+
+# The file only gets to --out during the reading, since the pipe can't hold all that's written first.
+late = "{ head -c 2M /dev/zero; ln other.bin late; }"
+assert run(f"{late} | {SIGN} - -o late 2>> other.bin") == (2, b"", {})
+
+# A message spoils nothing in a pipe at --out, or in a terminal or a socket that the image comes from.
+refusal = b"blindsum: --sums (64) can't be more than --block-size (32)"
+assert run(f"{SIGN} fw -o /dev/stderr -b 32") == (2, refusal + b"\n", {})
+for ours, theirs in [pty.openpty(), [end.detach() for end in socket.socketpair()]]:
+    command = f"{SIGN} - -o /dev/stdout -b 32"
+    done = subprocess.run(command, shell=True, stdin=theirs, stdout=theirs, stderr=theirs)
+    os.close(theirs)
+    assert (done.returncode, os.read(ours, 1000).rstrip()) == (2, refusal)
