@@ -32,6 +32,8 @@
 13. With any `--word`, the suggestion names every located byte.
 14. A valid `--word` never changes a verdict, a cost, the exit code, or which bytes are shown as
     changed.
+15. No message from `sign` spoils the image, or what `--out` already holds, unless the arguments
+    can't be read or the file is only the source of a pipe.
 
 ## Other rules
 - An unchecked block isn't a success. It gives exit code 3, even if all of its bytes are ignored.
@@ -64,7 +66,8 @@
   when it has the same bytes as the image, even if both are empty.
 - `--out` is written as a stream if it's spelled as a path under /dev or /sys, other than /dev/shm.
   So `-o /dev/fd/3` can't replace an older signature either.
-- If standard error leads to the older signature that `sign` refuses to print onto, it exits with 2
-  and no message, since a message would spoil that signature.
+- `sign` looks at where standard error leads both as it starts and after it has failed, and gives no
+  message if either look finds the image or what `--out` holds. A device at `--out` never counts as
+  empty. A terminal or a socket always gets the message, even if the image comes from it.
 - If a file has more than the signature after it's printed there, as when another program writes to
   it too, the exit code is 2, and what was printed stays.

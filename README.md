@@ -49,6 +49,12 @@ With the defaults, a signature is 0.4% of the image's size.
   for each that's ignored.
 - `-b`, `--block-size SIZE`: up to 128M. The default is 64K, which is 65,536 bytes.
 
+If standard error leads to the image's file, or to a file that isn't empty and that `--out` leads to,
+a `sign` that fails exits with 2 and no message, since one would spoil that file. That has two limits:
+- Arguments that can't be read, such as an unknown option or `--sums 0`, name no files, so their
+  message is always written.
+- A pipe doesn't name its source, so `cat fw | blindsum sign - -o sig 2>> fw` can add a message to fw.
+
 `blindsum check IMAGE SIGNATURE` compares an image with a signature.
 - `-i`, `--ignore RANGES`: a position (`0x1f0`), the first and last (`0x100-0x10f`), or the first
   and a length (`256+16`). Positions count from 0. Use commas, or repeat the option, for several.
@@ -207,6 +213,9 @@ rounded down. The proofs cover what's found and suggested. The lines that print 
   only tested.
 - It doesn't print a signature to a file that isn't empty, and succeeds only if that file then has
   just the signature's size. Which paths are printed to, such as /dev/stdout, is only tested.
+- Once its arguments are read, it writes a message only if it has failed, and its looks at standard
+  error, before and after, both found that safe. That a look always recognizes the image and `--out`
+  is only tested.
 
 The proofs take these on trust:
 - Stet's reader delivers a file's bytes.

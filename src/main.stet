@@ -4,6 +4,7 @@ import cores
 import io
 import settings
 import system
+import unix { Terminal }
 import ./blind { Verdict }
 import ./comparison
 import ./locator { Finding, Locator }
@@ -43,9 +44,6 @@ SignOptions is cli.Cli {
 
 // A reason why the command can't be carried out.
 type Trouble { message: Text }
-
-// A refusal with no message, because standard error leads to the signature that it protects.
-type SilentRefusal {}
 
 const trouble_code: u8 = 2
 
@@ -171,20 +169,19 @@ fn refuse_to_destroy(image: Path?, out: Path) {
   }
 
   if is_streamed(out.display()) {
-    if io.is_same_file(out, "/dev/stderr") { fail SilentRefusal {} }
     fail Trouble {
       message: "--out would print onto an older signature; name that file to replace it",
     }
   }
 }
 
-fn is_the_image(image: Path?, out: Path, stat: io.Stat) -> Bool {
-  if image is some(path) { return io.is_same_file(path, out) }
+fn is_the_image(image: Path?, other: Path, stat: io.Stat) -> Bool {
+  if image is some(path) { return io.is_same_file(path, other) }
 
   match Stdin.stat_file() {
     :ok(input) => input.is_same_file(stat)
     // A file counts as a stream too if it's open for writing, or some of it has been read.
-    :stream => io.is_same_file("/dev/stdin", out)
+    :stream => io.is_same_file("/dev/stdin", other)
   }
 }
 
@@ -562,17 +559,47 @@ fn run(command: Command) -> u8 {
   }
 }
 
+// Whether the command is a `sign` whose standard error leads to the image, or to what --out holds.
+// A path that can't be looked up leads to no file, and the message may be about just that.
+fn message_would_spoil(command: Command) -> Bool {
+  :sign(image, options) = command else return false
+  stderr: Path = "/dev/stderr"
+  stat = (io.stat(stderr) catch _ { none }) else return false
+
+  // What's written to these isn't what's read from them.
+  if stat.kind == :socket or Terminal.is_terminal(:error) { return false }
+  if (is_the_image(image.path(), stderr, stat) catch _ { false }) { return true }
+
+  // A device gives its size as 0, whatever it holds.
+  holds_bytes = stat.kind is :block_device | :char_device or (stat.kind == :file and stat.size > 0)
+  holds_bytes and (io.is_same_file(options.out.path(), stderr) catch _ { false })
+}
+
 fn main() -> u8 {
   // The exit code is the command's own, and trouble never looks like a verdict.
   claim every run(_) returned code { result == code }
   claim if run failed _ { result == 2 }
 
+  // A command's only message comes after it has failed, and only if no look found that unsafe.
+  claim never uses Log except [cli.report, io.report]
+  claim before cli.report(_) { run never called }
+  claim before run(given) { message_would_spoil(given) returned _ }
+  claim before io.report(_, _) {
+    run failed _
+      and (after run(given) failed _ { message_would_spoil(given) returned _ })
+      and every message_would_spoil(_) returned would { not would }
+  }
+
   command = cli.read<Command>("blindsum") catch e { return cli.report(e) }
+
+  // A file may lose its name, or gain one, while the command runs, so this is asked twice.
+  must_be_silent = message_would_spoil(command)
   run(command) catch e {
+    if must_be_silent or message_would_spoil(command) { return trouble_code }
+
     message = match e {
       Trouble(trouble) => trouble.message
       io.Error(error) => "{error}"
-      SilentRefusal(_) => return trouble_code
     }
 
     io.report(trouble_code, "blindsum: {system.unquoted_line(message)}")
