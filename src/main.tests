@@ -103,6 +103,21 @@ test "sign keeps a signature that's piped in as the image, and no other" with sc
   })
 }
 
+test "sign refuses an empty pipe, but not an empty file" with scenarios {
+  with_tool(() => {
+    before = each<List<u8>?>(encoded(firmware, 16, 8), [], none)
+    if before is some(bytes) { write_file("sig", bytes) }
+    expect run_command("sign - -o sig", input: "")
+      == trouble("the image is an empty stream, so it won't be signed")
+    expect read_file_bytes("sig") == before
+
+    write_file("nothing", "")
+    expect run_command("sign nothing -o sig") == CommandResult {}
+    expect run_command("check - sig", input: "")
+      == CommandResult { stdout: "AGREES: the image is empty\n" }
+  })
+}
+
 test "sign keeps a file that arrives at --out while the image is read" with scenarios {
   with_tool(() => {
     if each(false, true) { write_file("out", encoded("older", 8, 2)) }
