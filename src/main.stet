@@ -91,6 +91,13 @@ fn sign(image: Path?, out: Path, layout: Layout) {
     any read_image(_, _, _, _) returned reading { signature_file.spells(file, reading.scan.summed) }
   }
 
+  // Only a regular file is ever signed as empty.
+  claim before io.save(_, _) {
+    every read_image(_, _, _, _) returned reading {
+      reading.scan.summed.image_size > 0 or not reading.is_stream
+    }
+  }
+
   refuse_to_destroy(image, out)  // This spares the user a long wait for a refusal.
   reading = read_image(image, layout)
   if reading.is_stream { refuse_to_destroy_source(reading.scan.summed, out) }
@@ -341,6 +348,10 @@ fn read_image(
 
   claim if succeeds {
     any sum_image(_, _, _, _) returned scan { result.scan == scan }
+  }
+
+  claim if succeeds {
+    result.is_stream == not any io.File.stat(_) returned start { start.kind == :file }
   }
 
   // A file is looked at before it's read. A regular one is looked at afterward too, as is its name.
