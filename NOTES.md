@@ -63,7 +63,9 @@
 - `--out` is judged before the image is read, and again just before the save. A file that another
   program puts there during the save itself is replaced.
 - A pipe doesn't say which file its bytes come from. So if the image is piped in, `--out` is refused
-  when it has the same bytes as the image, even if both are empty.
+  when it has the same bytes as the image.
+- A file on standard input that can only be read as a stream is refused by `sign` if it gives no
+  bytes, like any other stream. So `< empty` signs, and `<> empty` doesn't.
 - `--out` is written as a stream if it's spelled as a path under /dev or /sys, other than /dev/shm.
   So `-o /dev/fd/3` can't replace an older signature either.
 - `sign` looks at where standard error leads both as it starts and after it has failed, and gives no

@@ -42,6 +42,8 @@ The image can be `-`, for standard input.
 file, but no other file, no device, and not the image itself, even if that comes on standard input.
 With `-o /dev/stdout` it prints the signature, to a pipe or an empty file, and a failed write can
 then leave part of one. It refuses to print to a file that isn't empty, as by `>> old.sig`.
+It signs an empty regular file, named or by `<`, but refuses a pipe, a device or another stream that
+gives no bytes, since its writer may have failed. `check` takes either.
 With the defaults, a signature is 0.4% of the image's size.
 - `-s`, `--sums N`: the sums for each block, from 1 to 65535, and no more than the block's size. The
   default is 64. Choose more than the number of bytes that anyone will ignore in one block. To
@@ -65,7 +67,7 @@ If the image is a regular file, named or on standard input, and its size or modi
 changes while it's read, both commands say so and exit with 2. There's then no report, and `--out`
 is left as it was. These go unnoticed:
 - A change that keeps the size and the time, and a writer that pauses for the whole reading.
-- A pipe's writer that dies early.
+- A pipe's writer that dies after some bytes.
 - A change to a device, or to standard input that can only be read as a stream. That includes a file
   that's open for writing too (`<> fw`), or that has been partly read already.
 
@@ -73,7 +75,7 @@ is left as it was. These go unnoticed:
 |-|-|
 | 0 | The image was signed, or every block agrees. |
 | 1 | A block differs, or the image's size does. |
-| 2 | The arguments are wrong, a file can't be read or written, the image changed while it was read, or the signature is damaged. |
+| 2 | The arguments are wrong, a file can't be read or written, the image changed while it was read, the stream to sign is empty, or the signature is damaged. |
 | 3 | No block differs, but some are unchecked. |
 
 Both commands stream the image, and keep about twice the signature's size in memory, and 1 KB for
@@ -206,6 +208,7 @@ rounded down. The proofs cover what's found and suggested. The lines that print 
 
 **`sign`** (src/main.stet):
 - It changes files only by saving a whole signature at `--out`, and succeeds only if it has.
+- It signs an empty image only if that was opened as a regular file.
 - It looks at `--out` between the reading and the save. It doesn't save if it finds a device, or a
   file that's neither empty nor has a signature's header and size. A file that arrives after that
   look isn't covered.

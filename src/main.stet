@@ -100,7 +100,15 @@ fn sign(image: Path?, out: Path, layout: Layout) {
 
   refuse_to_destroy(image, out)  // This spares the user a long wait for a refusal.
   reading = read_image(image, layout)
-  if reading.is_stream { refuse_to_destroy_source(reading.scan.summed, out) }
+  if reading.is_stream {
+    // A pipe whose writer failed at once looks just like an empty image.
+    if reading.scan.summed.image_size == 0 {
+      fail Trouble { message: "the image is an empty stream, so it won't be signed" }
+    }
+
+    refuse_to_destroy_source(reading.scan.summed, out)
+  }
+
   encoded = signature_file.encode(reading.scan.summed)
 
   // Reading can take minutes, and another file may have been put there since.
@@ -381,15 +389,13 @@ fn read_image(
 
   // This comes first, because a reader stops at the size that the file had when it was made.
   start = file.stat()
-  reader = file.reader()
-  is_stream = reader.size() is none
-  scan = sum_image(reader, layout, stop_after, finder) catch e {
+  scan = sum_image(file.reader(), layout, stop_after, finder) catch e {
     refuse_if_changed(image, file, start)  // A read fails if the file has shrunk.
     fail e
   }
 
   refuse_if_changed(image, file, start)
-  Reading { scan, is_stream }
+  Reading { scan, is_stream: start.kind != :file }
 }
 
 // Returns none if it's standard input, and that can only be read as a stream.

@@ -6,8 +6,9 @@ import subprocess
 
 
 def signature(image):
-    command = [os.environ["PROGRAM"], "sign", "-", "-o", "/dev/stdout"]
-    return subprocess.check_output(command, input=image)
+    with open("source", "wb") as file:
+        file.write(image)
+    return subprocess.check_output([os.environ["PROGRAM"], "sign", "source", "-o", "/dev/stdout"])
 
 
 def sign(script, before):

@@ -25,6 +25,7 @@ def signature(image, block_size, count):
     return out + struct.pack("<I", zlib.crc32(out))
 
 
+open("empty", "wb").close()
 rng = random.Random(1)
 for image, block_size, count in [
     (b"", 65536, 64),
@@ -35,7 +36,8 @@ for image, block_size, count in [
     (rng.randbytes(3_000_000), 1 << 27, 2),
     (rng.randbytes(50), 65535, 65535),
 ]:
-    command = [os.environ["PROGRAM"], "sign", "-", "-o", "sig", "-b", str(block_size), "-s", str(count)]
+    source = "-" if image else "empty"  # An empty pipe would be refused.
+    command = [os.environ["PROGRAM"], "sign", source, "-o", "sig", "-b", str(block_size), "-s", str(count)]
     subprocess.run(command, input=image, check=True)
     with open("sig", "rb") as file:
         assert file.read() == signature(image, block_size, count), (len(image), block_size, count)
