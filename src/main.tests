@@ -1,4 +1,5 @@
 // These tests run the real main on a simulated machine.
+import file_details
 import server/scenarios {
   CommandResult, check_all_or_nothing, check_concurrent, main_host, read_file, read_file_bytes,
   run_command, start_command, write_file,
@@ -681,6 +682,30 @@ test "an image is refused if another file takes its name, but not if it's only m
 
     expect was_refused == is_replaced
   })
+}
+
+test "an image is refused if a file of the same size and time takes its name" with scenarios {
+  with_tool(() => {
+    command = each("sign fw -o sig -b 4K -s 2", "check fw sig")
+    image = List.filled(13_000, u8(1))
+    var operation = 1, was_refused = false
+    while outcome_with_change(command, image, operation, () => {
+      main_host().edit_disk(disk => { disk.files["twin"] = List.filled(image.size, u8(2)) })
+      main_host().run_function(() => replace_with_twin() catch e { panic("{e}") })
+    }) is some(outcome) {
+      was_refused =
+        was_refused or outcome.result == trouble("\"fw\": the image changed while it was read")
+      operation += 1
+    }
+
+    expect was_refused
+  })
+}
+
+fn replace_with_twin() {
+  time = (io.stat("fw") else panic("there's no image")).modified
+  file_details.set_times("twin", time, time)
+  io.rename("twin", "fw")
 }
 
 test "whatever fails, the signature is the old one or the new one" with scenarios {
