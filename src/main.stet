@@ -384,6 +384,15 @@ fn read_image(
     }
   }
 
+  // The name led to no file but the one that was read.
+  claim if succeeds {
+    every io.File.stat(_) returned opened {
+      opened.kind != :file or every io.stat(_) returned named {
+        if named is some(now) { (now.device, now.inode) == (opened.device, opened.inode) }
+      }
+    }
+  }
+
   file = open_image(image)
     else return Reading { scan: sum_image(io.stdin(), layout, stop_after, finder), is_stream: true }
 

@@ -1,38 +1,52 @@
 #!/usr/bin/env python3
 """Changes a real image while the built program is partway through reading it."""
 import os
+import shutil
 import signal
 import subprocess
 import time
 
 PROGRAM = os.environ["PROGRAM"]
 SIZE = 32 << 20
+OLDER = subprocess.check_output([PROGRAM, "sign", "-", "-o", "/dev/stdout"], input=b"older")
 
 
-def make_image():
-    # It's sparse, so it takes no room. Its time is long past, so any write gives it another.
-    with open("image", "wb") as file:
-        file.truncate(SIZE)
-    os.utime("image", (0, 0))
+def make_files():
+    """Makes the image, a twin that has its size and time, and two links that lead to the image."""
+    for folder in ["a", "b"]:
+        shutil.rmtree(folder, ignore_errors=True)
+        os.mkdir(folder)
+        # It's sparse, so it takes no room. Its time is long past, so any write gives it another.
+        with open(f"{folder}/image", "wb") as file:
+            file.write(folder.encode())
+            file.truncate(SIZE)
+        os.utime(f"{folder}/image", (0, 0))
+    link("a/image", "link")
+    link("a", "current")
+
+
+def link(target, name):
+    os.symlink(target, "new-link")
+    os.rename("new-link", name)
 
 
 def append():
-    with open("image", "ab") as file:
+    with open("a/image", "ab") as file:
         file.write(b"xy")
 
 
 def overwrite():
-    with open("image", "r+b") as file:
+    with open("a/image", "r+b") as file:
         file.write(b"x")
 
 
 def shrink():
-    os.truncate("image", 100)
+    os.truncate("a/image", 100)
 
 
 def move_and_append():
     append()
-    os.rename("image", "moved")
+    os.rename("a/image", "b/moved")
 
 
 def contents(name):
@@ -45,10 +59,13 @@ def bytes_read(process):
         return int(file.readline().removeprefix("rchar:"))
 
 
-def run_with_change(arguments, change, stderr=subprocess.PIPE):
+def try_with_change(arguments, change, log):
     """Returns the exit code and output, or None if the program was too quick to be caught."""
-    make_image()
-    with open("image", "rb") as image, subprocess.Popen(
+    make_files()
+    with open("older.sig", "wb") as file:
+        file.write(OLDER)
+    stderr = open(log, "ab") if log else subprocess.PIPE
+    with open("a/image", "rb") as image, subprocess.Popen(
         [PROGRAM, *arguments], stdin=image, stdout=subprocess.PIPE, stderr=stderr
     ) as process:
         # Neither wait reaps the process, so its count can be read even if it has ended.
@@ -66,31 +83,57 @@ def run_with_change(arguments, change, stderr=subprocess.PIPE):
     return None if is_too_late else (process.returncode, out, err)
 
 
-make_image()
-subprocess.run([PROGRAM, "sign", "image", "-o", "image.sig"], check=True)
-older = subprocess.check_output([PROGRAM, "sign", "-", "-o", "/dev/stdout"], input=b"older")
+def run_with_change(arguments, change, log=None):
+    for _ in range(10):
+        if result := try_with_change(arguments, change, log):
+            return result
+    raise AssertionError(f"it was never caught reading: {arguments}")
+
+
+def commands(operand):
+    check = ["check", operand, "image.sig"]
+    return [["sign", operand, "-o", "older.sig"], check, [*check, "--locate"]]
+
+
+def expect_refused(operand, change):
+    name = "standard input" if operand == "-" else operand
+    message = f'blindsum: "{name}": the image changed while it was read\n'
+    for arguments in commands(operand):
+        result = run_with_change(arguments, change)
+        assert result == (2, b"", message.encode()), (change.__name__, arguments, result)
+        assert contents("older.sig") == OLDER
+
+
+def expect_accepted(operand, change):
+    for arguments in commands(operand):
+        code, _, err = run_with_change(arguments, change)
+        assert (code, err) == (0, b""), (change.__name__, arguments, code, err)
+        assert contents("older.sig") == (contents("image.sig") if "sign" in arguments else OLDER)
+
+
+make_files()
+subprocess.run([PROGRAM, "sign", "a/image", "-o", "image.sig"], check=True)
 
 for change in [append, overwrite, shrink]:
-    for operand, name in [("image", "image"), ("-", "standard input")]:
-        check = ["check", operand, "image.sig"]
-        for arguments in [["sign", operand, "-o", "older.sig"], check, [*check, "--locate"]]:
-            for _ in range(10):
-                with open("older.sig", "wb") as file:
-                    file.write(older)
-                if result := run_with_change(arguments, change):
-                    break
+    for operand in ["a/image", "-"]:
+        expect_refused(operand, change)
 
-            message = f'blindsum: "{name}": the image changed while it was read\n'
-            assert result == (2, b"", message.encode()), (change.__name__, arguments, result)
-            assert contents("older.sig") == older
+# However the name comes to lead to the twin, the image is refused. Standard input has no name.
+for operand in ["a/image", "link", "current/image"]:
+    expect_refused(operand, lambda: os.rename("b/image", "a/image"))
+expect_refused("a/image", lambda: link("../b/image", "a/image"))
+expect_refused("a/image", lambda: (shutil.rmtree("a"), os.rename("b", "a")))
+expect_refused("link", lambda: link("b/image", "link"))
+expect_refused("current/image", lambda: link("b", "current"))
+expect_accepted("-", lambda: os.rename("b/image", "a/image"))
+
+# The name leads to no file, or to the same one in another way.
+expect_accepted("a/image", lambda: os.remove("a/image"))
+expect_accepted("link", lambda: os.rename("a/image", "b/moved"))
+expect_accepted("a/image", lambda: (os.rename("a/image", "b/moved"), link("../b/moved", "a/image")))
 
 # The image's file gets no message, even if it has lost its name by then.
-for operand in ["image", "-"]:
-    for _ in range(10):
-        with open("image", "ab") as log:
-            result = run_with_change(["sign", operand, "-o", "new.sig"], move_and_append, log)
-        if result:
-            break
-
+for operand in ["a/image", "-"]:
+    result = run_with_change(["sign", operand, "-o", "older.sig"], move_and_append, log="a/image")
     assert result == (2, b"", None), (operand, result)
-    assert contents("moved") == bytes(SIZE) + b"xy", operand
+    assert contents("b/moved") == b"a".ljust(SIZE, b"\0") + b"xy", operand
