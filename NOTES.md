@@ -34,6 +34,8 @@
     changed.
 15. No message from `sign` spoils the image, or what `--out` already holds, unless the arguments
     can't be read or the file is only the source of a pipe.
+16. I get no signature or verdict for a named regular file if its name leads to another file after
+    the reading.
 
 ## Other rules
 - An unchecked block isn't a success. It gives exit code 3, even if all of its bytes are ignored.
@@ -43,8 +45,6 @@
   leading 0, which may be a hex offset that lacks its 0x.
 - An image of another size is reported as differing, with no report on its blocks, even if the
   missing bytes are ignored.
-- A named image also counts as changed if, after the reading, its name leads to a file of another
-  size or time. One that's only moved or removed doesn't.
 - A short last block has as many sums as any other. An empty image has no blocks, and agrees.
 - Blocks are numbered from 0.
 - A block that differs is located only if other values from 0 to 255, for bytes that are inside the

@@ -64,12 +64,14 @@ a `sign` that fails exits with 2 and no message, since one would spoil that file
 - `-w`, `--word N`: with `--locate`, suggest ignoring whole words of N bytes. N is 1, 2, 4, 8 or 16.
 
 If the image is a regular file, named or on standard input, and its size or modification time
-changes while it's read, both commands say so and exit with 2. There's then no report, and `--out`
-is left as it was. These go unnoticed:
-- A change that keeps the size and the time, and a writer that pauses for the whole reading.
+changes while it's read, both commands say so and exit with 2. They do the same if its name leads to
+any other file after the reading, even through a link, but not if it was only moved or removed.
+There's then no report, and `--out` is left as it was. These go unnoticed:
+- A change in place that keeps the size and the time, and a writer that pauses for the whole reading.
 - A pipe's writer that dies after some bytes.
 - A change to a device, or to standard input that can only be read as a stream. That includes a file
   that's open for writing too (`<> fw`), or that has been partly read already.
+- Another file that takes the name of a device or a named pipe.
 
 | Exit code | Meaning |
 |-|-|
@@ -192,7 +194,7 @@ rounded down. The proofs cover what's found and suggested. The lines that print 
 - They sum every byte that they read of the image, once and in order. Only `check` stops before the
   end, and only if the image is too long. A failed read is never taken for the end.
 - If the image was opened as a regular file, there's no signature or verdict unless it had the same
-  size and time before and after the reading. So must any file that has its name by then.
+  size and time before and after the reading, and its name then led to no other file.
 - If a command starts and then fails, as when a file can't be read, the exit code is 2.
 
 **`check`** (src/main.stet and src/report.stet):

@@ -344,8 +344,8 @@ spec fn is_unchanged(start: io.Stat, now: io.Stat) -> Bool {
   (start.size, start.modified) == (now.size, now.modified)
 }
 
-// Sums an image, and fails if it's a regular file that changes meanwhile. A locator gets the same
-// bytes, so the image is only read once.
+// Sums an image, and fails if it's a regular file that changes or is replaced meanwhile. A locator
+// gets the same bytes, so the image is only read once.
 fn read_image(
   image: Path?,
   layout: Layout,
@@ -426,7 +426,7 @@ fn refuse_if_changed(image: Path?, file: io.File, start: io.Stat) {
 }
 
 fn has_changed(start: io.Stat, now: io.Stat) -> Bool {
-  now.size != start.size or now.modified != start.modified
+  not now.is_same_file(start) or now.size != start.size or now.modified != start.modified
 }
 
 // It stops early once it has read more than `stop_after` bytes, since a device may never end.
