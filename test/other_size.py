@@ -1,0 +1,43 @@
+#!/usr/bin/env python3
+"""Checks files that don't have the signed size, with and without --locate.
+
+With --timed, which needs an optimized build, --locate also has to be about as quick.
+"""
+import random
+import resource
+import subprocess
+import sys
+
+IS_TIMED = sys.argv[1:] == ["--timed"]
+SIZE = 16 << 20 if IS_TIMED else 70_000
+rng = random.Random(1)
+
+
+def write(name, contents):
+    with open(name, "wb") as file:
+        file.write(contents)
+
+
+def run(arguments):
+    """Returns the exit code and output, and the processor time, which other work hardly affects."""
+    start = resource.getrusage(resource.RUSAGE_CHILDREN).ru_utime
+    done = subprocess.run(f'"$PROGRAM" {arguments}', shell=True, capture_output=True)
+    seconds = resource.getrusage(resource.RUSAGE_CHILDREN).ru_utime - start
+    return (done.returncode, done.stdout, done.stderr), seconds
+
+
+def expect_only_size(image, operand):
+    write("unit", image)
+    plain, plain_seconds = run(f"check {operand} sig")
+    located, seconds = run(f"check {operand} sig --locate")
+    assert plain[0] == 1 and located == plain, (len(image), operand, located, plain)
+    if IS_TIMED:
+        # Locating in every block takes some ten times as long as the check.
+        assert seconds < 1.5 * plain_seconds + 0.1, (len(image), operand, seconds, plain_seconds)
+
+
+original = rng.randbytes(SIZE)
+write("fw", original)
+assert run("sign fw -o sig --sums 4096")[0] == (0, b"", b"")
+expect_only_size(b"X" + original, "unit")
+expect_only_size(original[1:], "unit")
