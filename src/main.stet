@@ -344,6 +344,13 @@ spec fn is_unchanged(start: io.Stat, now: io.Stat) -> Bool {
   (start.size, start.modified) == (now.size, now.modified)
 }
 
+// Whether a file's size is the 0 that /proc gives, or a read has failed or hasn't ended there.
+spec fn is_in_doubt(size: Int) -> Bool {
+  size <= 0
+    or io.File.read_at failed _
+    or any io.File.read_at(_, at, _) returned count { at + count != size }
+}
+
 // Sums an image, and fails if it's a regular file that changes or is replaced meanwhile. A locator
 // gets the same bytes, so the image is only read once.
 fn read_image(
@@ -389,6 +396,15 @@ fn read_image(
     every io.File.stat(_) returned opened {
       opened.kind != :file or every io.stat(_) returned named {
         if named is some(now) { (now.device, now.inode) == (opened.device, opened.inode) }
+      }
+    }
+  }
+
+  // No time goes into locating in a regular file of another size, unless that size is in doubt.
+  claim before sum_image(_, _, _, used) {
+    if used is some(given) {
+      every io.File.stat(_) returned start {
+        start.kind != :file or start.size == given.signed.image_size or is_in_doubt(start.size)
       }
     }
   }

@@ -3,6 +3,7 @@
 
 With --timed, which needs an optimized build, --locate also has to be about as quick.
 """
+import os
 import random
 import resource
 import subprocess
@@ -41,3 +42,19 @@ write("fw", original)
 assert run("sign fw -o sig --sums 4096")[0] == (0, b"", b"")
 expect_only_size(b"X" + original, "unit")
 expect_only_size(original[1:], "unit")
+for size in [0, 1, SIZE - 1, SIZE + 1, rng.randrange(SIZE), SIZE + rng.randrange(1, SIZE)]:
+    for operand in ["unit", "- < unit", "/dev/stdin < unit"]:
+        expect_only_size(rng.randbytes(size), operand)
+
+# These give their sizes as 0 and 4096. Whatever was signed, they get the same answers as their bytes.
+for path in filter(os.path.exists, ["/proc/version", "/sys/devices/system/cpu/online"]):
+    with open(path, "rb") as file:
+        image = file.read()
+    write("unit", image)
+    for signed in [image, b"?" + image[1:], image[1:], image + b"?", b"", bytes(4096)]:
+        write("fw", signed)
+        assert run("sign fw -o sig")[0] == (0, b"", b"")
+        expected, _ = run("check unit sig --locate")
+        assert (b"changed 0x0 " in expected[1]) == signed.startswith(b"?")
+        for operand in [path, f"- < {path}"]:
+            assert run(f"check {operand} sig --locate")[0] == expected, (operand, signed)
