@@ -130,6 +130,10 @@ With the defaults, it takes up to 0.6 ms for each block that differs, on one cor
 the bytes that changed, up to t. A block of 128M with 64 sums takes up to 1.2 s, and finding 32,767
 bytes in one of 128K takes about 30 s.
 
+A regular file of another size, named or by `<`, has nothing to locate, and takes no longer than a
+plain check. But a stream's size is only known at its end, so `--locate` can be slow to say that it
+differs. The same goes for a file that misstates its size, as those in /proc do.
+
 ## How it works
 The field is the integers modulo the prime p = 2013265921. The byte b[i] at position i of a block
 has the point x[i] = 1234567895^i, and the block's sums, for j from 1 to N, are
@@ -205,6 +209,8 @@ rounded down. The proofs cover what's found and suggested. The lines that print 
 - An image of another size differs, with exit code 1. The line that says so is only tested.
 - `--locate` works on the same bytes, signature and ranges as the check. It changes no verdict or
   cost, and only adds text before the verdict's line.
+- It locates in every image that it compares, if you asked it to. It doesn't locate in a regular file
+  of another size, unless that size is 0, or a read at the file's end fails or belies it.
 - `--word` changes only the suggestion's line, and so no verdict, cost or exit code, nor which bytes
   are shown as changed.
 
@@ -239,6 +245,7 @@ Only tested:
 - The lines that `--locate` adds: their words and numbers, which bytes or blocks share one, and that
   the suggested ranges are in order and joined.
 - Error messages, exit code 3, and that good input isn't refused with exit code 2.
+- How long `--locate` takes on a file of another size.
 - That `sign` doesn't replace a file that's piped in as the image.
 - That `sign` saves all of a signature or none of it, even if the power fails, unless it's printing.
 - That the built program's signatures match those of a separate version in Python.

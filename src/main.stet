@@ -225,22 +225,23 @@ fn check(
   claim if succeeds { read_image returned _ }
 
   // What's compared is the named signature and the whole image, with the ranges that were given.
+  // An image that's compared has had its changes located, if that was asked for.
   claim before comparison.compare(signed, seen, named) {
     named == ignored
       and load_signature(signature_path) returned signed
       and seen.image_size == signed.image_size
-      and any sum_image(_, _, stop_after, _) returned scan {
-        scan.summed == seen and stop_after >= seen.image_size
+      and any sum_image(_, _, stop_after, finder) returned scan {
+        scan.summed == seen and stop_after >= seen.image_size and (finder is not none) == locates
       }
   }
 
   // Changes are located against that signature too, and with those ranges.
   claim before sum_image(_, _, _, finder) {
-    (finder is not none) == locates
-      and if finder is some(given) {
-        given.ignored == ignored
-          and any load_signature(_) returned signed { given.signed == signed }
-      }
+    if finder is some(given) {
+      locates
+        and given.ignored == ignored
+        and any load_signature(_) returned signed { given.signed == signed }
+    }
   }
 
   // Only a comparison can pass an image, and it's the one that's printed.
@@ -414,13 +415,28 @@ fn read_image(
 
   // This comes first, because a reader stops at the size that the file had when it was made.
   start = file.stat()
-  scan = sum_image(file.reader(), layout, stop_after, finder) catch e {
+
+  // An image of another size gets no report on its blocks, so there's nothing to locate in it.
+  signed_size = finder?.signed.image_size
+  has_other_size = signed_size is some(size) and start.size != size and size_is_true(file, start)
+  useful_finder = if has_other_size { none } else { finder }
+  scan = sum_image(file.reader(), layout, stop_after, useful_finder) catch e {
     refuse_if_changed(image, file, start)  // A read fails if the file has shrunk.
     fail e
   }
 
   refuse_if_changed(image, file, start)
+  if has_other_size and scan.summed.image_size == signed_size { fail changed(file) }
   Reading { scan, is_stream: start.kind != :file }
+}
+
+// Whether it's a regular file that's seen to end where its size says. One in /proc says 0, and one
+// in /sys says 4096, whatever it has. If this read fails, the reading proper may still work.
+fn size_is_true(file: io.File, stat: io.Stat) -> Bool {
+  if stat.kind != :file or stat.size <= 0 { return false }
+
+  var ending: [u8; 2] = [0; 2]
+  (file.read_at(stat.size - 1, edit ending) catch _ { return false }) == 1
 }
 
 // Returns none if it's standard input, and that can only be read as a stream.
@@ -437,8 +453,12 @@ fn refuse_if_changed(image: Path?, file: io.File, start: io.Stat) {
   // The name may lead to another file by now, which is the one that the user would go on to use.
   named = if image is some(path) { io.stat(path) } else { none }
   if has_changed(start, file.stat()) or (named is some(now) and has_changed(start, now)) {
-    fail Trouble { message: "\"{file.name}\": the image changed while it was read" }
+    fail changed(file)
   }
+}
+
+fn changed(file: io.File) -> Trouble {
+  Trouble { message: "\"{file.name}\": the image changed while it was read" }
 }
 
 fn has_changed(start: io.Stat, now: io.Stat) -> Bool {
