@@ -503,6 +503,88 @@ test "--word suggests just the bytes in a block that its words would leave unche
   })
 }
 
+// Returns 80 "0"s, with a "7" at each of the places.
+fn zeros_with(places: [Int]) -> List<u8> {
+  List.filled_by(80, at => if places.has(at) { u8('7') } else { u8('0') })
+}
+
+test "--word says which blocks have no room for whole words" with scenarios {
+  with_tool(() => {
+    write_file("fw", zeros_with([]))
+    expect run_command("sign fw -o fw.sig -b 16 -s 8") == CommandResult {}
+
+    write_file("unit", zeros_with([0x1, 0x9, 0x15]))
+    expect run_command("check unit fw.sig --locate --word 4") == CommandResult {
+      exit_code: 1,
+      stdout: """
+        blocks 0-1 (0x0-0x1f): differ, 8 of 8 sums left in each
+        blocks 2-4 (0x20-0x4f): agree, 8 of 8 sums left in each
+        changed 0x1 (1 byte in block 0): was 30, now 37
+        changed 0x9 (1 byte in block 0): was 30, now 37
+        changed 0x15 (1 byte in block 1): was 30, now 37
+        no room for whole words in block 0
+        to ignore the located bytes, add: --ignore 0x1,0x9,0x14-0x17
+        DIFFERS: changes found in 2 of 5 blocks
+
+        """,
+    }
+
+    write_file("many", zeros_with([0x2, 0x4, 0x11, 0x21, 0x26, 0x33, 0x38, 64, 66, 68, 70, 72]))
+    expect run_command("check many fw.sig -l -w 4 -i 0x12") == CommandResult {
+      exit_code: 1,
+      stdout: """
+        ignored 0x12 (1 byte in block 1): used 1 sum
+        block 0 (0x0-0xf): differs, 8 of 8 sums left
+        block 1 (0x10-0x1f): differs, 7 of 8 sums left
+        blocks 2-4 (0x20-0x4f): differ, 8 of 8 sums left in each
+        changed 0x2 (1 byte in block 0): was 30, now 37
+        changed 0x4 (1 byte in block 0): was 30, now 37
+        changed 0x11 (1 byte in block 1): was 30, now 37
+        changed 0x21 (1 byte in block 2): was 30, now 37
+        changed 0x26 (1 byte in block 2): was 30, now 37
+        changed 0x33 (1 byte in block 3): was 30, now 37
+        changed 0x38 (1 byte in block 3): was 30, now 37
+        not located in block 4: at least 5 bytes changed
+        no room for whole words in block 0
+        no room for whole words in blocks 2-3
+        to ignore the located bytes, add: --ignore 0x2,0x4,0x10-0x11,0x13,0x21,0x26,0x33,0x38
+        DIFFERS: changes found in 5 of 5 blocks
+
+        """,
+    }
+
+    write_file("longer", concat(["X", zeros_with([1])]))
+    expect run_command("check longer fw.sig -l -w 4") == CommandResult {
+      exit_code: 1,
+      stdout: "DIFFERS: the image is longer than the signed one, which had 80 bytes\n",
+    }
+  })
+}
+
+test "--word says so of a block that agrees too, if a word reaches into it" with scenarios {
+  with_tool(() => {
+    write_file("fw", zeros_with([]))
+    expect run_command("sign fw -o ten.sig -b 10 -s 6") == CommandResult {}
+    write_file("edge", zeros_with([0x9, 0x1c]))
+    expect run_command("check edge ten.sig -l -w 4") == CommandResult {
+      exit_code: 1,
+      stdout: """
+        block 0 (0x0-0x9): differs, 6 of 6 sums left
+        block 1 (0xa-0x13): agrees, 6 of 6 sums left
+        block 2 (0x14-0x1d): differs, 6 of 6 sums left
+        blocks 3-7 (0x1e-0x4f): agree, 6 of 6 sums left in each
+        changed 0x9 (1 byte in block 0): was 30, now 37
+        changed 0x1c (1 byte in block 2): was 30, now 37
+        no room for whole words in block 1
+        no room for whole words in block 3
+        to ignore the located bytes, add: --ignore 0x8-0x9,0x1c-0x1d
+        DIFFERS: changes found in 2 of 8 blocks
+
+        """,
+    }
+  })
+}
+
 test "--word 1 is the same as no --word" with scenarios {
   with_signed_fields(() => {
     expect run_command("check unit fw.sig {each("--word 1", "")} --locate") == CommandResult {
