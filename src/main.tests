@@ -692,6 +692,48 @@ test "the suggested --ignore makes the located blocks agree, and changes no othe
   })
 }
 
+// The rest of each of a report's lines that begins with `start`.
+fn lines_after(report: Str, start: Str) -> List<Text> {
+  report.lines().filter_map(line => copy try line.strip_prefix(start))
+}
+
+fn bytes_named(text: Str) -> List<Int> {
+  range = ranges.parse(text)
+  List.filled_by(range.size(), i => range.start + i)
+}
+
+// This goes only by what the report says, as its reader would.
+test "the suggestion names whole words, except in just the blocks that are said to have no room" (
+  places: List<u8>,
+  ignored: List<u8>,
+) with scenarios {
+  with_tool(() => {
+    block_size: BlockSize = each(3, 10, 16)
+    word_size = each(2, 4, 16)
+    write_file("sig", encoded(zeros_with([]), block_size, min(block_size, 8)))
+    named = ignored.first_items(8).map(at => Int(at % 80))
+    report = run_command(
+      "check - sig -l -w {word_size}{named.map(at => " -i {at}").join("")}",
+      input: zeros_with(places.map(at => Int(at % 80))),
+    ).stdout
+
+    located = lines_after(report, "changed ").flat_map(line => bytes_named(line.cut(' ').0))
+    suggested = lines_after(report, "to ignore the located bytes, add: --ignore ")
+      .flat_map(line => line.split(',').list().flat_map(range => bytes_named(range)))
+    var blocks = List
+      .filled_by(80, at => at)
+      .filter(at => located.any(other => other / word_size == at / word_size))
+      .filter(at => not named.has(at) and not suggested.has(at))
+      .map(at => at / block_size)
+    blocks.dedup()
+    firsts = blocks.filter(block => not blocks.has(block - 1))
+    lasts = blocks.filter(block => not blocks.has(block + 1))
+    expect lines_after(report, "no room for whole words in ") == List.filled_by(firsts.size, i => {
+      if firsts[i] == lasts[i] { "block {firsts[i]}" } else { "blocks {firsts[i]}-{lasts[i]}" }
+    })
+  })
+}
+
 // What a user has after a command: what it printed, and the file "sig".
 data Outcome { result: CommandResult, saved: List<u8>? }
 
