@@ -1,11 +1,9 @@
 # Notes
 
 ## Open question
-- Is this the right answer where whole words would break rule 11? They can use up a located block's
-  last sum, which leaves it unchecked. If the block size isn't a multiple of `--word`, they can also
-  reach into a block that wasn't located, and cost it sums. The ticket doesn't mention either, so
-  rule 11 wins: in just those blocks, the suggestion names only the located bytes. The report has no
-  line to say so, since the ticket gives none. Should it have one?
+- Should rule 16 cover a device or a named pipe too? The ticket that added it asks for it of "a named
+  regular file", but its "Must hold" says just "the image's name". For now, only a regular file's
+  name is looked at again.
 
 ## Rules that must always hold
 1. An image that changed only in the bytes that I ignore is never said to differ.
@@ -36,6 +34,8 @@
     can't be read or the file is only the source of a pipe.
 16. I get no signature or verdict for a named regular file if its name leads to another file after
     the reading.
+17. The suggestion names whole words, apart from ignored bytes, except in just the blocks that the
+    report says have no room.
 
 ## Other rules
 - An unchecked block isn't a success. It gives exit code 3, even if all of its bytes are ignored.

@@ -103,7 +103,7 @@ It has two limits:
 
 With `--word N`, the suggestion names each word of N bytes that holds a located byte, apart from
 bytes that you already ignore. Words count from the image's first byte, and the last may be short.
-The rest of the report stays the same.
+The rest of the report stays the same, apart from any lines about blocks that have no room.
 
 ```console
 $ blindsum check firmware.bin firmware.sig --locate --word 16
@@ -120,6 +120,11 @@ then names just the located bytes in that block, if there are any. That happens 
   Choose a smaller N, or sign with more sums.
 - The block isn't located, and a neighbor's word would reach into it and cost it sums. That can't
   happen if the block size is a multiple of N.
+
+Just before the suggestion, the report names each block in which that leaves out a byte of a word:
+
+    no room for whole words in block 0
+    no room for whole words in blocks 2-3
 
 The image is still read once, as a stream. Locating holds one block in memory, a few MB of what's
 being read, and about 150 bytes for each byte that it locates, until the report is printed.
@@ -173,6 +178,8 @@ rounded down. The proofs cover what's found and suggested. The lines that print 
 - The suggested ranges name every located byte. With `--word`, they also name the rest of those
   bytes' words, apart from ignored bytes, in each block that has room for them (see "Locating
   changes"). They name nothing else, and nothing past the image's end.
+- A block is found to have no room exactly when the suggested ranges leave out one of its bytes
+  that's in a located byte's word and isn't ignored.
 - Whatever the image and `--word`, ignoring those ranges too makes each located block agree, and
   leaves every other block's verdict and sums left as they were.
 
@@ -211,8 +218,8 @@ rounded down. The proofs cover what's found and suggested. The lines that print 
   cost, and only adds text before the verdict's line.
 - It locates in every image that it compares, if you asked it to. It doesn't locate in a regular file
   of another size, unless that size is 0, or a read at the file's end fails or belies it.
-- `--word` changes only the suggestion's line, and so no verdict, cost or exit code, nor which bytes
-  are shown as changed.
+- `--word` changes only the suggestion's line and the "no room" lines, and so no verdict, cost or
+  exit code, nor which bytes are shown as changed.
 
 **`sign`** (src/main.stet):
 - It changes files only by saving a whole signature at `--out`, and succeeds only if it has.
@@ -242,8 +249,8 @@ Only tested:
   it hands back the sums and findings that it made.
 - The rest of the report: its offsets in hex, the blocks that it lists for a range, its notes on
   bytes that were already ignored or had no sums left, and its counts of blocks.
-- The lines that `--locate` adds: their words and numbers, which bytes or blocks share one, and that
-  the suggested ranges are in order and joined.
+- The lines that `--locate` adds: their words and numbers, which bytes or blocks share one, that the
+  blocks with no room are in order, and that the suggested ranges are in order and joined.
 - Error messages, exit code 3, and that good input isn't refused with exit code 2.
 - How long `--locate` takes on a file of another size.
 - That `sign` doesn't replace a file that's piped in as the image.

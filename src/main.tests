@@ -634,7 +634,8 @@ test "--locate only adds lines, whatever the image" (places: List<u8>, ignored: 
 }
 
 fn without_suggestion(result: CommandResult) -> CommandResult {
-  others = result.stdout.lines().filter(line => not line.starts_with("to ignore the located "))
+  starts = ["no room for whole words in ", "to ignore the located "]
+  others = result.stdout.lines().filter(line => not starts.any(start => line.starts_with(start)))
   CommandResult { ..result, stdout: others.map(line => "{line}\n").join("") }
 }
 

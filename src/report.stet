@@ -6,22 +6,28 @@ import ./locator { Finding, Unlocated }
 import ./ranges { Range }
 import ./repair { Change }
 import ./signature { Layout }
+import ./suggestion { Suggestion }
 
-pub fn describe(found: Comparison, findings: [Finding], suggested: [Range]) -> Text {
+pub fn describe(found: Comparison, findings: [Finding], suggested: Suggestion) -> Text {
   // Each exclusion and each run has one line. Findings and a suggestion only add lines of their
   // own, just before the verdict.
   claim result.bytes
     == found.exclusions.flat_map(exclusion => "{exclusion_line(found, exclusion)}\n".bytes)
       + found.runs.flat_map(run => "{run_line(found, run)}\n".bytes)
       + location_lines(found.layout, findings).bytes
-      + suggestion_line(suggested).bytes
+      + no_room_lines(suggested.cramped_blocks).bytes
+      + suggestion_line(suggested.ranges).bytes
       + "{verdict_line(found)}\n".bytes
 
   var text = ""
   for exclusion in found.exclusions { text.add("{exclusion_line(found, exclusion)}\n") }
   for run in found.runs { text.add("{run_line(found, run)}\n") }
+  prove text.bytes
+    == found.exclusions.flat_map(exclusion => "{exclusion_line(found, exclusion)}\n".bytes)
+      + found.runs.flat_map(run => "{run_line(found, run)}\n".bytes)
   text.add(location_lines(found.layout, findings))
-  text.add(suggestion_line(suggested))
+  text.add(no_room_lines(suggested.cramped_blocks))
+  text.add(suggestion_line(suggested.ranges))
   text.add("{verdict_line(found)}\n")
   text
 }
@@ -131,6 +137,20 @@ fn unlocated_line(run: Unlocated) -> Text {
   place = blocks(run.first_block, run.first_block + run.block_count - 1)
   in_each = if run.block_count == 1 { "" } else { " in each" }
   "not located in {place}: at least {counted(run.at_least, "byte")} changed{in_each}"
+}
+
+// There's a line for each run of neighbors.
+fn no_room_lines(cramped_blocks: [Size]) -> Text {
+  claim if cramped_blocks.is_empty() { result == "" }
+
+  var text = "", run_start: Size = 0
+  for i, block in cramped_blocks {
+    if cramped_blocks.get(i + 1) == block + 1 { continue }
+    text.add("no room for whole words in {blocks(cramped_blocks[run_start], block)}\n")
+    run_start = i + 1
+  }
+
+  text
 }
 
 fn suggestion_line(suggested: [Range]) -> Text {

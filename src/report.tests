@@ -8,7 +8,7 @@ fn described(original: Str, image: Str, ignored: Str) -> List<Text> {
     ignored.words().map(word => ranges.parse(word)),
   )
 
-  describe(result, [], []).lines().map(line => "{line}")
+  describe(result, [], Suggestion {}).lines().map(line => "{line}")
 }
 
 test "an image that agrees" {

@@ -1,6 +1,6 @@
 // Chooses the `--ignore` to suggest, which is the words that hold a located byte. Following it has
 // to make each located block agree and leave the others as they were, so in a block that has no
-// room for the words, it names just the located bytes.
+// room for the words, it names just the located bytes, and lists the block.
 part proofs/suggestion
 
 import ./blind { Position }
@@ -13,6 +13,11 @@ import ./signature { Layout, Signature }
 import ./sums
 
 pub type WordSize = Int where it is 1 | 2 | 4 | 8 | 16, "must be 1, 2, 4, 8 or 16"
+
+pub data Suggestion {
+  ranges: List<Range> = [],
+  cramped_blocks: List<Size> = [],  // those in which the ranges leave out part of a word, in order
+}
 
 // ## The rules
 
@@ -70,6 +75,25 @@ spec fn is_suggestion(
   }
 }
 
+// Whether it's a byte of the words that would still count, once the suggestion had been followed.
+spec fn is_left_out(suggested: [Range], ignored: [Range], words: [Range], at: Int) -> Bool {
+  is_named(words, at) and not is_named(ignored, at) and not is_named(suggested, at)
+}
+
+spec fn falls_short(
+  suggested: [Range],
+  layout: Layout,
+  ignored: [Range],
+  words: [Range],
+  block: Int,
+) -> Bool {
+  opaque
+
+  any at: Size {
+    at / layout.block_size == block and is_left_out(suggested, ignored, words, at)
+  }
+}
+
 spec fn are_inside(located: [Range], image_size: Size) -> Bool {
   every at: Size {
     if is_named(located, at) { at < image_size }
@@ -84,11 +108,11 @@ pub fn suggest(
   image_size: Size,
   ignored: [Range],
   word_size: WordSize,
-) -> List<Range> {
+) -> Suggestion {
   spec bytes = locator.located_ranges(findings, layout)
   claim if are_inside(bytes, image_size) {
     is_suggestion(
-      result,
+      result.ranges,
       findings,
       layout,
       ignored,
@@ -97,13 +121,24 @@ pub fn suggest(
     )
   }
 
+  // A block is listed as cramped exactly when a byte of the words is left out in it.
+  claim every at: Size {
+    if is_left_out(result.ranges, ignored, whole_words(bytes, word_size, image_size), at) {
+      result.cramped_blocks.has(at / layout.block_size)
+    }
+  }
+
+  claim every block in result.cramped_blocks {
+    falls_short(result.ranges, layout, ignored, whole_words(bytes, word_size, image_size), block)
+  }
+
   located = locator.located_ranges(findings, layout)
-  if word_size == 1 or located.is_empty() { return located }
+  if word_size == 1 or located.is_empty() { return Suggestion { ranges: located } }
 
   words = whole_words(located, word_size, image_size)
   room = room_by_block(findings, layout, image_size, ignored, words)
   var in_words = Cursor(words), in_located = Cursor(located), in_ignored = Cursor(ignored)
-  var suggested = List<Range>(), done: Size = 0
+  var suggested = List<Range>(), cramped_blocks = List<Size>(), done: Size = 0
   while in_words.first_from(done) is some(at) {
     invariant in_words.asked <= done and in_located.asked <= done and in_ignored.asked <= done
     invariant every earlier: Size {
@@ -115,14 +150,40 @@ pub fn suggest(
               and not is_named(ignored, earlier))))
     }
 
-    if in_located.has(at) or (room[at / layout.block_size] and not in_ignored.has(at)) {
+    invariant every earlier in 0..done {
+      if is_left_out(located, ignored, words, earlier)
+          and not has_room(findings, layout, ignored, words, earlier / layout.block_size) {
+        cramped_blocks.has(earlier / layout.block_size)
+      }
+    }
+
+    invariant every block in cramped_blocks {
+      not has_room(findings, layout, ignored, words, block)
+        and falls_short(located, layout, ignored, words, block)
+    }
+
+    spec earlier_blocks = cramped_blocks
+    block = at / layout.block_size
+    prove room[block] == has_room(findings, layout, ignored, words, block)
+    prove every skipped in done..at { not is_named(words, skipped) }
+    is_ignored = in_ignored.has(at)
+    if in_located.has(at) or (room[block] and not is_ignored) {
       ranges.add_byte(edit suggested, at)
+    } else if not is_ignored and cramped_blocks.last() != block {
+      prove is_left_out(located, ignored, words, at)
+      prove falls_short(located, layout, ignored, words, block)
+      cramped_blocks.push(block)
+    }
+
+    prove every other in earlier_blocks { cramped_blocks.has(other) }
+    prove if is_left_out(located, ignored, words, at) and not room[block] {
+      cramped_blocks.has(block)
     }
 
     done = at + 1
   }
 
-  suggested
+  Suggestion { ranges: suggested, cramped_blocks }
 }
 
 // The ranges may overlap, and the image's last word may be short.

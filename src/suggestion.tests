@@ -16,7 +16,7 @@ fn findings_at(places: [Int], layout: Layout) -> List<Finding> {
 fn suggested_for(places: [Int], word_size: WordSize, ignored: Str = "") -> Text {
   layout = Layout { block_size: 10, sums_per_block: 6 }
   named = ignored.words().map(text => ranges.parse(text))
-  suggest(findings_at(places, layout), layout, 38, named, word_size)
+  suggest(findings_at(places, layout), layout, 38, named, word_size).ranges
     .map(range => "{range.start}-{range.end - 1}")
     .join(" ")
 }
@@ -72,16 +72,19 @@ test "matches the ticket's words, wherever those keep rule 11" (seed: u8) {
     located.extend(others.filter(_ => Sim.below(10) == 0).first_items(sums_left / 2))
   }
 
-  var named = List<Int>()
-  for (others, sums_left) in blocks {
+  var named = List<Int>(), cramped_blocks = List<Size>()
+  for block, (others, sums_left) in blocks {
     own = others.filter(at => located.has(at))
     share = others.filter(at => located.any(other => other / word_size == at / word_size))
     clashes = if own.is_empty() { sums_left > 0 } else { share.size >= sums_left }
     named.extend(if clashes { own } else { share })
+    if share.any(at => not named.has(at)) { cramped_blocks.push(block) }
   }
 
   starts = named.filter(at => not named.has(at - 1))
   lasts = named.filter(at => not named.has(at + 1))
-  expect suggest(findings_at(located, layout), layout, size, ignored, word_size)
-    == List.filled_by(starts.size, i => Range { start: starts[i], end: lasts[i] + 1 })
+  expect suggest(findings_at(located, layout), layout, size, ignored, word_size) == Suggestion {
+    ranges: List.filled_by(starts.size, i => Range { start: starts[i], end: lasts[i] + 1 }),
+    cramped_blocks,
+  }
 }

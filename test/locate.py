@@ -54,7 +54,7 @@ def spelled(start, end):
     return hex(start) if end == start + 1 else f"{hex(start)}-{hex(end - 1)}"
 
 
-def expect_located(original, places, block_size, *options, suggested=None):
+def expect_located(original, places, block_size, *options, suggested=None, no_room=()):
     image = changed(original, places)
     expected = []
     for start, end in runs(places, block_size):
@@ -63,6 +63,9 @@ def expect_located(original, places, block_size, *options, suggested=None):
             f"changed {spelled(start, end)} ({size} in block {start // block_size}): "
             f"was {original[start:end].hex(' ')}, now {image[start:end].hex(' ')}"
         )
+    for start, end in runs(no_room, len(image)):
+        blocks = f"block {start}" if end == start + 1 else f"blocks {start}-{end - 1}"
+        expected.append(f"no room for whole words in {blocks}")
     ranges = [spelled(start, end) for start, end in runs(suggested or places, len(image))]
     expected.append("to ignore the located bytes, add: --ignore " + ",".join(ranges))
     assert new_lines(image, *options) == expected
@@ -96,7 +99,7 @@ for image in [changed(original, in_every_block(len(original), 33)), bytes(len(or
 # Every block has room for 15 words of 4 bytes, and none for 15 words of 16.
 places = in_every_block(len(original), 15)
 expect_located(original, places, BLOCK, "--word", "4", suggested=words(places, 4, len(original)))
-expect_located(original, places, BLOCK, "--word", "16")
+expect_located(original, places, BLOCK, "--word", "16", no_room=range(BLOCK_COUNT))
 
 # The largest block, and a short one after it.
 original = bytes((128 << 20) + 100)
@@ -115,4 +118,5 @@ sign(original, "--block-size", "7", "--sums", "7")
 places = range(1, len(original), 8)
 located_blocks = {at // 7 for at in places}
 suggested = [at for at in words(places, 4, len(original)) if at // 7 in located_blocks]
-expect_located(original, places, 7, "--word", "4", suggested=suggested)
+no_room = {at // 7 for at in words(places, 4, len(original))} - located_blocks
+expect_located(original, places, 7, "--word", "4", suggested=suggested, no_room=no_room)
