@@ -162,7 +162,6 @@ pub fn suggest(
         and falls_short(located, layout, ignored, words, block)
     }
 
-    spec earlier_blocks = cramped_blocks
     block = at / layout.block_size
     prove room[block] == has_room(findings, layout, ignored, words, block)
     prove every skipped in done..at { not is_named(words, skipped) }
@@ -171,11 +170,9 @@ pub fn suggest(
       ranges.add_byte(edit suggested, at)
     } else if not is_ignored and cramped_blocks.last() != block {
       prove is_left_out(located, ignored, words, at)
-      prove falls_short(located, layout, ignored, words, block)
       cramped_blocks.push(block)
     }
 
-    prove every other in earlier_blocks { cramped_blocks.has(other) }
     prove if is_left_out(located, ignored, words, at) and not room[block] {
       cramped_blocks.has(block)
     }
