@@ -91,6 +91,14 @@ for (image, source, image_file), (out, target, out_file), settings in itertools.
 late = "{ head -c 2M /dev/zero; ln other.bin late; }"
 assert run(f"{late} | {SIGN} - -o late 2>> other.bin") == (2, b"", {})
 
+# The runtime has a message of its own if it runs out of descriptors as it puts more cores to work.
+# That takes a larger image, and the count varies by machine.
+FILES["fw"] = bytes(300_000)
+for count in range(8, 24):
+    for arguments in ["fw -o new.sig 2>> fw", "fw -o hard-old.sig 2>> old.sig"]:
+        _, printed, changed = run(f"""sh -c 'ulimit -n {count}; exec {SIGN} "$@"' - {arguments}""")
+        assert (printed, changed) == (b"", {}), (count, arguments)
+
 # A message spoils nothing in a pipe at --out, or in a terminal or a socket that the image comes from.
 refusal = b"blindsum: --sums (64) can't be more than --block-size (32)"
 assert run(f"{SIGN} fw -o /dev/stderr -b 32") == (2, refusal + b"\n", {})
