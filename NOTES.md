@@ -71,5 +71,7 @@
 - `sign` looks at where standard error leads both as it starts and after it has failed, and gives no
   message if either look finds the image or what `--out` holds. A device at `--out` never counts as
   empty. A terminal or a socket always gets the message, even if the image comes from it.
+- If the first of those looks finds one, `sign` closes standard error, so that even running out of
+  memory gives no message. So the image can't be named as /dev/stderr.
 - If a file has more than the signature after it's printed there, as when another program writes to
   it too, the exit code is 2, and what was printed stays.

@@ -52,10 +52,11 @@ With the defaults, a signature is 0.4% of the image's size.
 - `-b`, `--block-size SIZE`: up to 128M. The default is 64K, which is 65,536 bytes.
 
 If standard error leads to the image's file, or to a file that isn't empty and that `--out` leads to,
-a `sign` that fails exits with 2 and no message, since one would spoil that file. That has two limits:
+a `sign` that fails exits with 2 and no message, since one would spoil that file. That has limits:
 - Arguments that can't be read, such as an unknown option or `--sums 0`, name no files, so their
   message is always written.
 - A pipe doesn't name its source, so `cat fw | blindsum sign - -o sig 2>> fw` can add a message to fw.
+- It has to be able to look up /dev/stderr, which takes /proc and a few free descriptors.
 
 `blindsum check IMAGE SIGNATURE` compares an image with a signature.
 - `-i`, `--ignore RANGES`: a position (`0x1f0`), the first and last (`0x100-0x10f`), or the first

@@ -1,7 +1,9 @@
 // The command line, and all of the program's input and output.
 import cli
 import cores
+import exec { Exec }
 import io
+import net { Net }
 import settings
 import system
 import unix { Terminal }
@@ -637,6 +639,11 @@ fn message_would_spoil(command: Command) -> Bool {
   holds_bytes and (io.is_same_file(options.out.path(), stderr) catch _ { false })
 }
 
+// This stops the runtime's own messages, as when it runs out of memory. /dev/null takes its place.
+fn close_stderr() {
+  if Exec.standard_stream(:error) is :ok(stream) { Net.close(stream.into_owner()) }
+}
+
 fn main() -> u8 {
   // The exit code is the command's own, and trouble never looks like a verdict.
   claim every run(_) returned code { result == code }
@@ -656,6 +663,7 @@ fn main() -> u8 {
 
   // A file may lose its name, or gain one, while the command runs, so this is asked twice.
   must_be_silent = message_would_spoil(command)
+  if must_be_silent { close_stderr() }
   run(command) catch e {
     if must_be_silent or message_would_spoil(command) { return trouble_code }
 
