@@ -1,8 +1,8 @@
 # Notes
 
 ## Open question
-- Should rule 16 cover a device or a named pipe too? The ticket that added it asks for it of "a named
-  regular file", but its "Must hold" says just "the image's name". For now, only a regular file's
+- Should rule 16 cover a device or a named pipe too? Its ticket asks for it of "a named regular
+  file", but that ticket's "Must hold" says just "the image's name". For now, only a regular file's
   name is looked at again.
 
 ## Rules that must always hold
@@ -71,7 +71,7 @@
 - `sign` looks at where standard error leads both as it starts and after it has failed, and gives no
   message if either look finds the image or what `--out` holds. A device at `--out` never counts as
   empty. A terminal or a socket always gets the message, even if the image comes from it.
-- If the first of those looks finds one, `sign` closes standard error, so that even running out of
-  memory gives no message. So the image can't be named as /dev/stderr.
+- If the first of those looks finds either, `sign` closes standard error, so even running out of
+  memory gives no message, and an image that's named as /dev/stderr is refused.
 - If a file has more than the signature after it's printed there, as when another program writes to
   it too, the exit code is 2, and what was printed stays.

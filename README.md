@@ -51,11 +51,11 @@ With the defaults, a signature is 0.4% of the image's size.
   for each that's ignored.
 - `-b`, `--block-size SIZE`: up to 128M. The default is 64K, which is 65,536 bytes.
 
-If standard error leads to the image's file, or to a file that isn't empty and that `--out` leads to,
-a `sign` that fails exits with 2 and no message, since one would spoil that file. That has limits:
+If standard error leads to the image's file, or to a file that isn't empty and that `--out` leads
+to, a `sign` that fails exits with 2 and no message, which would spoil that file. That has limits:
 - Arguments that can't be read, such as an unknown option or `--sums 0`, name no files, so their
   message is always written.
-- A pipe doesn't name its source, so `cat fw | blindsum sign - -o sig 2>> fw` can add a message to fw.
+- A pipe doesn't name its source, so `cat fw | blindsum sign - -o sig 2>> fw` can spoil fw.
 - It has to be able to look up /dev/stderr, which takes /proc and a few free descriptors.
 
 `blindsum check IMAGE SIGNATURE` compares an image with a signature.
@@ -68,7 +68,8 @@ If the image is a regular file, named or on standard input, and its size or modi
 changes while it's read, both commands say so and exit with 2. They do the same if its name leads to
 any other file after the reading, even through a link, but not if it was only moved or removed.
 There's then no report, and `--out` is left as it was. These go unnoticed:
-- A change in place that keeps the size and the time, and a writer that pauses for the whole reading.
+- A change in place that keeps the size and the time, and a writer that pauses for the whole
+  reading.
 - A pipe's writer that dies after some bytes.
 - A change to a device, or to standard input that can only be read as a stream. That includes a file
   that's open for writing too (`<> fw`), or that has been partly read already.
@@ -203,7 +204,7 @@ rounded down. The proofs cover what's found and suggested. The lines that print 
   That it catches damage to four neighboring bytes is only tested.
 
 **Both commands** (src/main.stet):
-- They sum every byte that they read of the image, once and in order. Only `check` stops before the
+- They sum every byte of their pass over the image, once and in order. Only `check` stops before the
   end, and only if the image is too long. A failed read is never taken for the end.
 - If the image was opened as a regular file, there's no signature or verdict unless it had the same
   size and time before and after the reading, and its name then led to no other file.
@@ -217,8 +218,8 @@ rounded down. The proofs cover what's found and suggested. The lines that print 
 - An image of another size differs, with exit code 1. The line that says so is only tested.
 - `--locate` works on the same bytes, signature and ranges as the check. It changes no verdict or
   cost, and only adds text before the verdict's line.
-- It locates in every image that it compares, if you asked it to. It doesn't locate in a regular file
-  of another size, unless that size is 0, or a read at the file's end fails or belies it.
+- With `--locate`, it locates in every image that it compares. It doesn't in a regular file of
+  another size, unless that size is 0, or a trial read at the file's end fails or contradicts it.
 - `--word` changes only the suggestion's line and the "no room" lines, and so no verdict, cost or
   exit code, nor which bytes are shown as changed.
 
@@ -234,7 +235,7 @@ rounded down. The proofs cover what's found and suggested. The lines that print 
   just the signature's size. Which paths are printed to, such as /dev/stdout, is only tested.
 - Once its arguments are read, it writes a message only if it has failed, and its looks at standard
   error, before and after, both found that safe. That a look always recognizes the image and `--out`
-  is only tested.
+  is only tested, and so is silencing the runtime's own messages.
 
 The proofs take these on trust:
 - Stet's reader delivers a file's bytes.

@@ -347,7 +347,7 @@ spec fn is_unchanged(start: io.Stat, now: io.Stat) -> Bool {
   (start.size, start.modified) == (now.size, now.modified)
 }
 
-// Whether a file's size is the 0 that /proc gives, or a read has failed or hasn't ended there.
+// Whether a file's size is the 0 that /proc gives, or a trial read failed or ended somewhere else.
 spec fn is_in_doubt(size: Int) -> Bool {
   size <= 0
     or io.File.read_at failed _
