@@ -34,4 +34,4 @@ expect_differs image image.sig --locate
 grep -qxF 'to ignore the located bytes, add: --ignore 0x18001-0x1ffff' out
 
 "$(dirname "$0")/../test/locate.py" --timed
-"$(dirname "$0")/../test/other_size.py" --timed
+"$(dirname "$0")/../test/other_size.py" --large

@@ -1,7 +1,7 @@
 #!/usr/bin/env python3
-"""Checks files that don't have the signed size, with and without --locate.
+"""Checks files that don't have the signed size, which --locate mustn't make slower.
 
-With --timed, which needs an optimized build, --locate also has to be about as quick.
+With --large, which needs an optimized build, the files have some 16 MiB.
 """
 import os
 import random
@@ -9,8 +9,7 @@ import resource
 import subprocess
 import sys
 
-IS_TIMED = sys.argv[1:] == ["--timed"]
-SIZE = 16 << 20 if IS_TIMED else 70_000
+SIZE, BLOCK = (16 << 20, "64K") if sys.argv[1:] == ["--large"] else (140_000, "4K")
 rng = random.Random(1)
 
 
@@ -32,14 +31,14 @@ def expect_only_size(image, operand):
     plain, plain_seconds = run(f"check {operand} sig")
     located, seconds = run(f"check {operand} sig --locate")
     assert plain[0] == 1 and located == plain, (len(image), operand, located, plain)
-    if IS_TIMED:
-        # Locating in every block takes some ten times as long as the check.
-        assert seconds < 1.5 * plain_seconds + 0.1, (len(image), operand, seconds, plain_seconds)
+
+    # In an optimized build, locating in every block takes over ten times as long as the check.
+    assert seconds < 1.5 * plain_seconds + 0.1, (len(image), operand, seconds, plain_seconds)
 
 
 original = rng.randbytes(SIZE)
 write("fw", original)
-assert run("sign fw -o sig --sums 4096")[0] == (0, b"", b"")
+assert run(f"sign fw -o sig --sums 4096 -b {BLOCK}")[0] == (0, b"", b"")
 expect_only_size(b"X" + original, "unit")
 expect_only_size(original[1:], "unit")
 for size in [0, 1, SIZE - 1, SIZE + 1, rng.randrange(SIZE), SIZE + rng.randrange(1, SIZE)]:
