@@ -1,0 +1,134 @@
+// Opens the image and has it scanned, and makes sure that the scan is of one version of it.
+import io
+import system
+import ./locator { Locator }
+import ./scanning { Scan, sum_image }
+import ./signature { Layout }
+import ./trouble { Trouble }
+
+// A scan, and whether the image came from a pipe, a device or another stream.
+pub data Reading { scan: Scan, is_stream: Bool }
+
+spec fn is_unchanged(start: io.Stat, now: io.Stat) -> Bool {
+  (start.size, start.modified) == (now.size, now.modified)
+}
+
+// Whether a file's size is the 0 that /proc gives, or a trial read failed or ended somewhere else.
+spec fn is_in_doubt(size: Int) -> Bool {
+  size <= 0
+    or io.File.read_at failed _
+    or any io.File.read_at(_, at, _) returned count { at + count != size }
+}
+
+// Sums an image, and fails if it's a regular file that changes or is replaced meanwhile. A locator
+// gets the same bytes, so the image is only read once.
+pub fn read_image(
+  image: Path?,
+  layout: Layout,
+  stop_after: Size = system.no_limit,
+  take finder: Locator? = none,
+) -> Reading {
+  proved require if finder is some(fresh) { fresh.signed.layout == layout and fresh.has_seen([]) }
+
+  claim if succeeds {
+    any sum_image(_, _, _, _) returned scan { result.scan == scan }
+  }
+
+  claim if succeeds {
+    result.is_stream == not any io.File.stat(_) returned start { start.kind == :file }
+  }
+
+  // A file is looked at before it's read. A regular one is looked at afterward too, as is its name.
+  claim before io.stdin() { open_image returned none }
+  claim before io.File.reader(_) { io.File.stat returned _ }
+  claim if succeeds {
+    every io.File.stat(_) returned start {
+      start.kind != :file or after sum_image returned _ {
+        io.File.stat returned _ and if image is some(path) { io.stat(path) returned _ }
+      }
+    }
+  }
+
+  // Every look found the same size and time.
+  claim if succeeds {
+    every io.File.stat(_) returned start {
+      start.kind != :file
+        or ((every io.File.stat(_) returned now { is_unchanged(start, now) })
+          and every io.stat(_) returned named {
+            if named is some(now) { is_unchanged(start, now) }
+          })
+    }
+  }
+
+  // The name led to no file but the one that was read.
+  claim if succeeds {
+    every io.File.stat(_) returned opened {
+      opened.kind != :file or every io.stat(_) returned named {
+        if named is some(now) { (now.device, now.inode) == (opened.device, opened.inode) }
+      }
+    }
+  }
+
+  // No time goes into locating in a regular file of another size, unless that size is in doubt.
+  claim before sum_image(_, _, _, used) {
+    if used is some(given) {
+      every io.File.stat(_) returned start {
+        start.kind != :file or start.size == given.signed.image_size or is_in_doubt(start.size)
+      }
+    }
+  }
+
+  file = open_image(image)
+    else return Reading { scan: sum_image(io.stdin(), layout, stop_after, finder), is_stream: true }
+
+  // This comes first, because a reader stops at the size that the file had when it was made.
+  start = file.stat()
+
+  // An image of another size gets no report on its blocks, so there's nothing to locate in it.
+  signed_size = finder?.signed.image_size
+  has_other_size = signed_size is some(size) and start.size != size and size_is_true(file, start)
+  useful_finder = if has_other_size { none } else { finder }
+  scan = sum_image(file.reader(), layout, stop_after, useful_finder) catch e {
+    refuse_if_changed(image, file, start)  // A read fails if the file has shrunk.
+    fail e
+  }
+
+  refuse_if_changed(image, file, start)
+  if has_other_size and scan.summed.image_size == signed_size { fail changed(file) }
+  Reading { scan, is_stream: start.kind != :file }
+}
+
+// Whether it's a regular file that's seen to end where its size says. One in /proc says 0, and one
+// in /sys says 4096, whatever it has. If this read fails, the reading proper may still work.
+fn size_is_true(file: io.File, stat: io.Stat) -> Bool {
+  if stat.kind != :file or stat.size <= 0 { return false }
+
+  var ending: [u8; 2] = [0; 2]
+  (file.read_at(stat.size - 1, edit ending) catch _ { return false }) == 1
+}
+
+// Returns none if it's standard input, and that can only be read as a stream.
+fn open_image(image: Path?) -> io.File? {
+  claim if succeeds and image is some(path) { result is some(file) and file.name == path.display() }
+  claim if succeeds and image is none { io.open_stdin returned _ and io.open never called }
+
+  if image is some(path) { io.open(path) } else { io.open_stdin() }
+}
+
+fn refuse_if_changed(image: Path?, file: io.File, start: io.Stat) {
+  if start.kind != :file { return }
+
+  // The name may lead to another file by now, which is the one that the user would go on to use.
+  named = if image is some(path) { io.stat(path) } else { none }
+  if has_changed(start, file.stat()) or (named is some(now) and has_changed(start, now)) {
+    fail changed(file)
+  }
+}
+
+fn changed(file: io.File) -> Trouble {
+  Trouble { message: "\"{file.name}\": the image changed while it was read" }
+}
+
+fn has_changed(start: io.Stat, now: io.Stat) -> Bool {
+  not now.is_same_file(start) or now.size != start.size or now.modified != start.modified
+}
