@@ -1,14 +1,12 @@
 // The command line, and all of the program's input and output.
 import cli
-import exec { Exec }
 import io
-import net { Net }
 import settings
 import system
-import unix { Terminal }
 import ./blind { Verdict }
 import ./comparison
 import ./locator { Locator }
+import ./protection { is_printed_to, refuse_to_destroy, refuse_to_destroy_source }
 import ./ranges { Range }
 import ./reading { read_image }
 import ./report
@@ -62,7 +60,7 @@ fn sign(image: Path?, out: Path, layout: Layout) {
   }
 
   claim before io.save(path, _) {
-    io.stat(path) returned none or is_the_image(image, path, _) returned false
+    io.stat(path) returned none or protection.is_the_image(image, path, _) returned false
   }
 
   // The only file that's written is --out, which gets a whole signature in one save.
@@ -78,7 +76,7 @@ fn sign(image: Path?, out: Path, layout: Layout) {
   claim if succeeds { io.save returned _ }
 
   // If the signature was printed to a file, that file then had just its size.
-  claim if succeeds and is_streamed(out.display()) {
+  claim if succeeds and is_printed_to(out.display()) {
     after io.save(_, file, _) returned _ {
       any io.stat(path) returned found {
         path == out and if found is some(there) and there.kind == :file { there.size == file.size }
@@ -95,13 +93,13 @@ fn sign(image: Path?, out: Path, layout: Layout) {
   // Only a regular file is ever signed as empty.
   claim before io.save(_, _) {
     every read_image(_, _, _, _) returned reading {
-      reading.scan.summed.image_size > 0 or not reading.is_stream
+      reading.scan.summed.image_size > 0 or reading.is_regular_file
     }
   }
 
   refuse_to_destroy(image, out)  // This spares the user a long wait for a refusal.
   reading = read_image(image, layout)
-  if reading.is_stream {
+  if not reading.is_regular_file {
     // A pipe whose writer failed at once looks just like an empty image.
     if reading.scan.summed.image_size == 0 {
       fail Trouble { message: "the image is an empty stream, so it won't be signed" }
@@ -116,24 +114,11 @@ fn sign(image: Path?, out: Path, layout: Layout) {
   refuse_to_destroy(image, out)
   io.save(out, encoded)
 
-  // Even in an empty file, a stream may begin past the start, or be shared with another writer.
-  if is_streamed(out.display()) and io.stat(out) is some(stat) {
+  // Even in an empty file, printing may begin past the start, or beside another writer.
+  if is_printed_to(out.display()) and io.stat(out) is some(stat) {
     if stat.kind == :file and stat.size != encoded.size {
       fail Trouble { message: "--out leads to a file that doesn't hold just the signature" }
     }
-  }
-}
-
-// Whether `io.save` writes straight into the file at this path, and doesn't replace it. It goes by
-// the path's spelling, and refuses any other link to a standard stream, so none is followed here.
-fn is_streamed(path: Str) -> Bool {
-  names = path.split('/').filter(name => name is not "" | ".")
-  if not path.starts_with("/") or names.has("..") { return false }
-
-  match names {
-    ["dev", "shm", ..] => false
-    ["dev" | "sys", ..] => true
-    else => false
   }
 }
 
@@ -148,67 +133,6 @@ fn chosen_layout(options: SignOptions) -> Layout {
   }
 
   Layout { block_size, sums_per_block: options.sums }
-}
-
-// Whether saving there would lose nothing but an older signature, and leave none of that behind.
-spec fn is_expendable(path: Path, stat: io.Stat, contents: [u8]) -> Bool {
-  match stat.kind {
-    :file =>
-      stat.size == 0 or (signature_file.has_shape(contents) and not is_streamed(path.display()))
-    :block_device | :char_device => false
-    else => true
-  }
-}
-
-// A slip in the arguments mustn't cost an image, so only a signature or an empty file is replaced.
-fn refuse_to_destroy(image: Path?, out: Path) {
-  claim never uses files except [files.read]
-  claim every contents: List<u8> {
-    if succeeds and io.holds(out.display(), contents) {
-      any io.stat(path) returned found {
-        path == out and if found is some(there) { is_expendable(out, there, contents) }
-      }
-    }
-  }
-
-  stat = io.stat(out) else return
-  if is_the_image(image, out, stat) { fail Trouble { message: "--out is the image itself" } }
-
-  // A device would be written in place, and it may be a flash chip or a card.
-  if stat.kind is :block_device | :char_device { fail Trouble { message: "--out is a device" } }
-  if stat.kind != :file or stat.size == 0 { return }
-
-  file = io.open(out)
-  start = file.read_exact(0, signature_file.header_size) else []
-  if signature_file.declared_size(start) != file.size() {
-    fail Trouble { message: "--out names a file that isn't a signature, so it won't be replaced" }
-  }
-
-  if is_streamed(out.display()) {
-    fail Trouble {
-      message: "--out would print onto an older signature; name that file to replace it",
-    }
-  }
-}
-
-fn is_the_image(image: Path?, other: Path, stat: io.Stat) -> Bool {
-  if image is some(path) { return io.is_same_file(path, other) }
-
-  match Stdin.stat_file() {
-    :ok(input) => input.is_same_file(stat)
-    // A file counts as a stream too if it's open for writing, or some of it has been read.
-    :stream => io.is_same_file("/dev/stdin", other)
-  }
-}
-
-// A pipe doesn't say which file it's fed from, so a file that has the image's bytes is kept.
-fn refuse_to_destroy_source(signed: Signature, out: Path) {
-  stat = io.stat(out) else return
-  if stat.kind != :file or stat.size != signed.image_size { return }
-
-  if sum_image(io.reader(out), signed.layout).summed == signed {
-    fail Trouble { message: "--out has the same bytes as the image, so it won't be replaced" }
-  }
 }
 
 fn check(
@@ -369,25 +293,9 @@ fn run(command: Command) -> u8 {
   }
 }
 
-// Whether the command is a `sign` whose standard error leads to the image, or to what --out holds.
-// A path that can't be looked up leads to no file, and the message may be about just that.
-fn message_would_spoil(command: Command) -> Bool {
+fn must_be_silent(command: Command) -> Bool {
   :sign(image, options) = command else return false
-  stderr: Path = "/dev/stderr"
-  stat = (io.stat(stderr) catch _ { none }) else return false
-
-  // What's written to these isn't what's read from them.
-  if stat.kind == :socket or Terminal.is_terminal(:error) { return false }
-  if (is_the_image(image.path(), stderr, stat) catch _ { false }) { return true }
-
-  // A device gives its size as 0, whatever it holds.
-  holds_bytes = stat.kind is :block_device | :char_device or (stat.kind == :file and stat.size > 0)
-  holds_bytes and (io.is_same_file(options.out.path(), stderr) catch _ { false })
-}
-
-// This stops the runtime's own messages, as when it runs out of memory. /dev/null takes its place.
-fn close_stderr() {
-  if Exec.standard_stream(:error) is :ok(stream) { Net.close(stream.into_owner()) }
+  protection.message_would_spoil(image.path(), options.out.path())
 }
 
 fn main() -> u8 {
@@ -398,20 +306,20 @@ fn main() -> u8 {
   // A command's only message comes after it has failed, and only if no look found that unsafe.
   claim never uses Log except [cli.report, io.report]
   claim before cli.report(_) { run never called }
-  claim before run(given) { message_would_spoil(given) returned _ }
+  claim before run(given) { must_be_silent(given) returned _ }
   claim before io.report(_, _) {
     run failed _
-      and (after run(given) failed _ { message_would_spoil(given) returned _ })
-      and every message_would_spoil(_) returned would { not would }
+      and (after run(given) failed _ { must_be_silent(given) returned _ })
+      and every must_be_silent(_) returned must { not must }
   }
 
   command = cli.read<Command>("blindsum") catch e { return cli.report(e) }
 
   // A file may lose its name, or gain one, while the command runs, so this is asked twice.
-  must_be_silent = message_would_spoil(command)
-  if must_be_silent { close_stderr() }
+  began_silent = must_be_silent(command)
+  if began_silent { protection.close_stderr() }
   run(command) catch e {
-    if must_be_silent or message_would_spoil(command) { return trouble_code }
+    if began_silent or must_be_silent(command) { return trouble_code }
 
     message = match e {
       Trouble(trouble) => trouble.message

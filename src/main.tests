@@ -135,14 +135,6 @@ test "sign keeps a file that arrives at --out while the image is read" with scen
   })
 }
 
-test "only a path under /dev or /sys is written as a stream" {
-  expect is_streamed(
-    each("/dev/stdout", "/dev/fd/3", "//dev/./stderr", "/dev/shmem", "/sys/eeprom")
-  )
-  expect not is_streamed(each("", "dev/stdout", "./dev/a", "/device/a", "/home/dev/a", "/dev/../a"))
-  expect not is_streamed(each("/dev/shm/a", "/dev//./shm/a"))
-}
-
 // Signs the firmware in blocks of 16 bytes with 6 sums each, and checks another image against that.
 fn check_image(image: Str, options: Str) -> CommandResult {
   expect run_command("sign fw -o sig -b 16 -s 6") == CommandResult {}

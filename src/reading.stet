@@ -6,8 +6,8 @@ import ./scanning { Scan, sum_image }
 import ./signature { Layout }
 import ./trouble { Trouble }
 
-// A scan, and whether the image came from a pipe, a device or another stream.
-pub data Reading { scan: Scan, is_stream: Bool }
+// A scan, and whether the image was opened as a regular file, unlike a pipe or a device.
+pub data Reading { scan: Scan, is_regular_file: Bool }
 
 spec fn is_unchanged(start: io.Stat, now: io.Stat) -> Bool {
   (start.size, start.modified) == (now.size, now.modified)
@@ -35,7 +35,7 @@ pub fn read_image(
   }
 
   claim if succeeds {
-    result.is_stream == not any io.File.stat(_) returned start { start.kind == :file }
+    result.is_regular_file == any io.File.stat(_) returned start { start.kind == :file }
   }
 
   // A file is looked at before it's read. A regular one is looked at afterward too, as is its name.
@@ -78,8 +78,10 @@ pub fn read_image(
     }
   }
 
-  file = open_image(image)
-    else return Reading { scan: sum_image(io.stdin(), layout, stop_after, finder), is_stream: true }
+  file = open_image(image) else return Reading {
+    scan: sum_image(io.stdin(), layout, stop_after, finder),
+    is_regular_file: false,
+  }
 
   // This comes first, because a reader stops at the size that the file had when it was made.
   start = file.stat()
@@ -95,7 +97,7 @@ pub fn read_image(
 
   refuse_if_changed(image, file, start)
   if has_other_size and scan.summed.image_size == signed_size { fail changed(file) }
-  Reading { scan, is_stream: start.kind != :file }
+  Reading { scan, is_regular_file: start.kind == :file }
 }
 
 // Whether it's a regular file that's seen to end where its size says. One in /proc says 0, and one
