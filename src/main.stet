@@ -1,19 +1,15 @@
-// The command line, and all of the program's input and output.
+// The command line: turns the arguments into a command, and its outcome into an exit code.
 import cli
 import io
 import settings
 import system
 import ./blind { Verdict }
-import ./comparison
-import ./locator { Locator }
-import ./protection { is_printed_to, refuse_to_destroy, refuse_to_destroy_source }
+import ./checking { check }
+import ./protection
 import ./ranges { Range }
-import ./reading { read_image }
-import ./report
-import ./scanning { sum_image }
-import ./signature { BlockSize, Layout, Signature }
-import ./signature_file
-import ./suggestion { WordSize, suggest }
+import ./signature { BlockSize, Layout }
+import ./signing { sign }
+import ./suggestion { WordSize }
 import ./sums
 import ./trouble { Trouble }
 
@@ -52,76 +48,6 @@ table exit_code(verdict: Verdict) -> u8 {
   :unchecked => 3
 }
 
-fn sign(image: Path?, out: Path, layout: Layout) {
-  // Nothing is saved until the whole image has been read, and what's at --out by then has passed.
-  claim before io.save(path, _) {
-    sum_image returned _
-      and after sum_image returned _ { refuse_to_destroy(image, path) returned _ }
-  }
-
-  claim before io.save(path, _) {
-    io.stat(path) returned none or protection.is_the_image(image, path, _) returned false
-  }
-
-  // The only file that's written is --out, which gets a whole signature in one save.
-  claim never uses files except [files.read, io.save]
-  claim before io.save(path, file, durable) {
-    path == out and durable and any sum_image(_, _, stop_after, _) returned scan {
-      stop_after == system.no_limit
-        and scan.summed.layout == layout
-        and signature_file.spells(file, scan.summed)
-    }
-  }
-
-  claim if succeeds { io.save returned _ }
-
-  // If the signature was printed to a file, that file then had just its size.
-  claim if succeeds and is_printed_to(out.display()) {
-    after io.save(_, file, _) returned _ {
-      any io.stat(path) returned found {
-        path == out and if found is some(there) and there.kind == :file { there.size == file.size }
-      }
-    }
-  }
-
-  // The signature is that of the named image, which was read without being seen to change.
-  claim before reading.open_image(opened) { opened == image }
-  claim before io.save(_, file) {
-    any read_image(_, _, _, _) returned reading { signature_file.spells(file, reading.scan.summed) }
-  }
-
-  // Only a regular file is ever signed as empty.
-  claim before io.save(_, _) {
-    every read_image(_, _, _, _) returned reading {
-      reading.scan.summed.image_size > 0 or reading.is_regular_file
-    }
-  }
-
-  refuse_to_destroy(image, out)  // This spares the user a long wait for a refusal.
-  reading = read_image(image, layout)
-  if not reading.is_regular_file {
-    // A pipe whose writer failed at once looks just like an empty image.
-    if reading.scan.summed.image_size == 0 {
-      fail Trouble { message: "the image is an empty stream, so it won't be signed" }
-    }
-
-    refuse_to_destroy_source(reading.scan.summed, out)
-  }
-
-  encoded = signature_file.encode(reading.scan.summed)
-
-  // Reading can take minutes, and another file may have been put there since.
-  refuse_to_destroy(image, out)
-  io.save(out, encoded)
-
-  // Even in an empty file, printing may begin past the start, or beside another writer.
-  if is_printed_to(out.display()) and io.stat(out) is some(stat) {
-    if stat.kind == :file and stat.size != encoded.size {
-      fail Trouble { message: "--out leads to a file that doesn't hold just the signature" }
-    }
-  }
-}
-
 fn chosen_layout(options: SignOptions) -> Layout {
   size = settings.SizeBase.binary.parse_size(options.block_size)
   block_size = (if size is some(n) { BlockSize.of(n) } else { none })
@@ -133,86 +59,6 @@ fn chosen_layout(options: SignOptions) -> Layout {
   }
 
   Layout { block_size, sums_per_block: options.sums }
-}
-
-fn check(
-  image: Path?,
-  signature_path: Path,
-  ignored: [Range],
-  locates: Bool,
-  word_size: WordSize,
-) -> Verdict {
-  claim never uses files except [files.read]
-  claim before reading.open_image(opened) { opened == image }
-
-  // There's no report and no verdict unless the image was read without being seen to change.
-  claim before io.write_stdout(_) { read_image returned _ }
-  claim if succeeds { read_image returned _ }
-
-  // What's compared is the named signature and the whole image, with the ranges that were given.
-  // An image that's compared has had its changes located, if that was asked for.
-  claim before comparison.compare(signed, seen, named) {
-    named == ignored
-      and load_signature(signature_path) returned signed
-      and seen.image_size == signed.image_size
-      and any sum_image(_, _, stop_after, finder) returned scan {
-        scan.summed == seen and stop_after >= seen.image_size and (finder is not none) == locates
-      }
-  }
-
-  // Changes are located against that signature too, and with those ranges.
-  claim before sum_image(_, _, _, finder) {
-    if finder is some(given) {
-      locates
-        and given.ignored == ignored
-        and any load_signature(_) returned signed { given.signed == signed }
-    }
-  }
-
-  // Only a comparison can pass an image, and it's the one that's printed.
-  claim if succeeds and not comparison.compare called { result == :differs }
-  claim if succeeds {
-    every comparison.compare(_, _, _) returned found { result == found.verdict() }
-  }
-
-  claim if succeeds {
-    any read_image(_, _, _, finder) returned reading {
-      (finder is not none) == locates and every comparison.compare(_, _, _) returned found {
-        findings = reading.scan.findings
-        suggested = suggest(findings, found.layout, found.image_size, ignored, word_size)
-        io.printed() == report.describe(found, findings, suggested).bytes
-      }
-    }
-  }
-
-  // Only an image of another size goes without a comparison.
-  claim if succeeds and not comparison.compare returned _ {
-    any load_signature(path) returned signed {
-      path == signature_path and any sum_image(_, _, stop_after, _) returned scan {
-        stop_after >= signed.image_size and scan.summed.image_size != signed.image_size
-      }
-    }
-  }
-
-  signed = Frozen.of(load_signature(signature_path))
-  if ignored.first_where(range => range.end > signed.image_size) is some(range) {
-    fail Trouble {
-      message: "--ignore {range}: the signed image's size is only {signed.image_size}",
-    }
-  }
-
-  finder = if locates { Locator(signed, ignored) } else { none }
-  scan = read_image(image, signed.layout, signed.image_size, finder).scan
-  seen = scan.summed
-  if seen.image_size != signed.image_size {
-    io.write_stdout(report.describe_wrong_size(signed.image_size, seen.image_size))
-    return :differs
-  }
-
-  found = comparison.compare(signed, seen, ignored)
-  suggested = suggest(scan.findings, found.layout, found.image_size, ignored, word_size)
-  io.write_stdout(report.describe(found, scan.findings, suggested))
-  found.verdict()
 }
 
 spec fn items_of(lists: [Text]) -> List<List<u8>> { lists.flat_map(list => list.parts(',')) }
@@ -240,24 +86,6 @@ fn chosen_ranges(options: CheckOptions) -> List<Range> {
   }
 
   ignored
-}
-
-// The header comes first, so that an image that's named here by mistake isn't read into memory.
-fn load_signature(path: Path) -> Signature {
-  claim never uses files except [files.read]
-  claim every contents: List<u8> {
-    if succeeds and io.holds(path.display(), contents) { signature_file.spells(contents, result) }
-  }
-
-  var reader = io.reader(path)
-  {
-    _ = reader.fill(signature_file.header_size)
-    header = signature_file.decode_header(reader.buffered())
-    _ = reader.fill(header.file_size + 1)
-    signature_file.decode(reader.buffered())
-  } catch signature_file.Invalid(problem) {
-    fail Trouble { message: "\"{reader.name}\": {problem.message}" }
-  }
 }
 
 fn run(command: Command) -> u8 {

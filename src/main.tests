@@ -6,6 +6,8 @@ import server/scenarios {
 }
 import sim
 import tasks
+import ./signature { Signature }
+import ./signature_file
 
 const firmware = "boot....sn=0000;code....cal=00;.end"
 
