@@ -6,7 +6,7 @@ import ./locator { Locator }
 import ./ranges { Range }
 import ./reading { read_image }
 import ./report
-import ./scanning { sum_image }
+import ./scanning { scan_image }
 import ./signature { Signature }
 import ./signature_file
 import ./suggestion { WordSize, suggest }
@@ -32,14 +32,16 @@ pub fn check(
     named == ignored
       and load_signature(signature_path) returned signed
       and seen.image_size == signed.image_size
-      and any sum_image(_, _, stop_after, finder) returned scan {
-        scan.summed == seen and stop_after >= seen.image_size and (finder is not none) == locates
+      and any scan_image(_, _, stop_after, locator) returned scan {
+        scan.signature == seen
+          and stop_after >= seen.image_size
+          and (locator is not none) == locates
       }
   }
 
   // Changes are located against that signature too, and with those ranges.
-  claim before sum_image(_, _, _, finder) {
-    if finder is some(given) {
+  claim before scan_image(_, _, _, locator) {
+    if locator is some(given) {
       locates
         and given.ignored == ignored
         and any load_signature(_) returned signed { given.signed == signed }
@@ -53,8 +55,8 @@ pub fn check(
   }
 
   claim if succeeds {
-    any read_image(_, _, _, finder) returned reading {
-      (finder is not none) == locates and every comparison.compare(_, _, _) returned found {
+    any read_image(_, _, _, locator) returned reading {
+      (locator is not none) == locates and every comparison.compare(_, _, _) returned found {
         findings = reading.scan.findings
         suggested = suggest(findings, found.layout, found.image_size, ignored, word_size)
         io.printed() == report.describe(found, findings, suggested).bytes
@@ -65,8 +67,8 @@ pub fn check(
   // Only an image of another size goes without a comparison.
   claim if succeeds and not comparison.compare returned _ {
     any load_signature(path) returned signed {
-      path == signature_path and any sum_image(_, _, stop_after, _) returned scan {
-        stop_after >= signed.image_size and scan.summed.image_size != signed.image_size
+      path == signature_path and any scan_image(_, _, stop_after, _) returned scan {
+        stop_after >= signed.image_size and scan.signature.image_size != signed.image_size
       }
     }
   }
@@ -78,9 +80,9 @@ pub fn check(
     }
   }
 
-  finder = if locates { Locator(signed, ignored) } else { none }
-  scan = read_image(image, signed.layout, signed.image_size, finder).scan
-  seen = scan.summed
+  locator = if locates { Locator(signed, ignored) } else { none }
+  scan = read_image(image, signed.layout, signed.image_size, locator).scan
+  seen = scan.signature
   if seen.image_size != signed.image_size {
     io.write_stdout(report.describe_wrong_size(signed.image_size, seen.image_size))
     return :differs

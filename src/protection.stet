@@ -10,7 +10,7 @@ import exec { Exec }
 import io
 import net { Net }
 import unix { Terminal }
-import ./scanning { sum_image }
+import ./scanning { scan_image }
 import ./signature { Signature }
 import ./signature_file
 import ./trouble { Trouble }
@@ -63,7 +63,7 @@ pub fn refuse_to_destroy_source(signed: Signature, out: Path) {
   stat = io.stat(out) else return
   if stat.kind != :file or stat.size != signed.image_size { return }
 
-  if sum_image(io.reader(out), signed.layout).summed == signed {
+  if scan_image(io.reader(out), signed.layout).signature == signed {
     fail Trouble { message: "--out has the same bytes as the image, so it won't be replaced" }
   }
 }

@@ -2,7 +2,7 @@
 import io
 import system
 import ./locator { Locator }
-import ./scanning { Scan, sum_image }
+import ./scanning { Scan, is_fresh, scan_image }
 import ./signature { Layout }
 import ./trouble { Trouble }
 
@@ -26,12 +26,12 @@ pub fn read_image(
   image: Path?,
   layout: Layout,
   stop_after: Size = system.no_limit,
-  take finder: Locator? = none,
+  take locator: Locator? = none,
 ) -> Reading {
-  proved require if finder is some(fresh) { fresh.signed.layout == layout and fresh.has_seen([]) }
+  proved require is_fresh(locator, layout)
 
   claim if succeeds {
-    any sum_image(_, _, _, _) returned scan { result.scan == scan }
+    any scan_image(_, _, _, _) returned scan { result.scan == scan }
   }
 
   claim if succeeds {
@@ -43,7 +43,7 @@ pub fn read_image(
   claim before io.File.reader(_) { io.File.stat returned _ }
   claim if succeeds {
     every io.File.stat(_) returned start {
-      start.kind != :file or after sum_image returned _ {
+      start.kind != :file or after scan_image returned _ {
         io.File.stat returned _ and if image is some(path) { io.stat(path) returned _ }
       }
     }
@@ -70,7 +70,7 @@ pub fn read_image(
   }
 
   // No time goes into locating in a regular file of another size, unless that size is in doubt.
-  claim before sum_image(_, _, _, used) {
+  claim before scan_image(_, _, _, used) {
     if used is some(given) {
       every io.File.stat(_) returned start {
         start.kind != :file or start.size == given.signed.image_size or is_in_doubt(start.size)
@@ -79,7 +79,7 @@ pub fn read_image(
   }
 
   file = open_image(image) else return Reading {
-    scan: sum_image(io.stdin(), layout, stop_after, finder),
+    scan: scan_image(io.stdin(), layout, stop_after, locator),
     is_regular_file: false,
   }
 
@@ -87,16 +87,16 @@ pub fn read_image(
   start = file.stat()
 
   // An image of another size gets no report on its blocks, so there's nothing to locate in it.
-  signed_size = finder?.signed.image_size
+  signed_size = locator?.signed.image_size
   has_other_size = signed_size is some(size) and start.size != size and size_is_true(file, start)
-  useful_finder = if has_other_size { none } else { finder }
-  scan = sum_image(file.reader(), layout, stop_after, useful_finder) catch e {
+  useful_locator = if has_other_size { none } else { locator }
+  scan = scan_image(file.reader(), layout, stop_after, useful_locator) catch e {
     refuse_if_changed(image, file, start)  // A read fails if the file has shrunk.
     fail e
   }
 
   refuse_if_changed(image, file, start)
-  if has_other_size and scan.summed.image_size == signed_size { fail changed(file) }
+  if has_other_size and scan.signature.image_size == signed_size { fail changed(file) }
   Reading { scan, is_regular_file: start.kind == :file }
 }
 

@@ -3,7 +3,7 @@ import io
 import system
 import ./protection { is_printed_to, refuse_to_destroy, refuse_to_destroy_source }
 import ./reading { read_image }
-import ./scanning { sum_image }
+import ./scanning { scan_image }
 import ./signature { Layout }
 import ./signature_file
 import ./trouble { Trouble }
@@ -11,8 +11,8 @@ import ./trouble { Trouble }
 pub fn sign(image: Path?, out: Path, layout: Layout) {
   // Nothing is saved until the whole image has been read, and what's at --out by then has passed.
   claim before io.save(path, _) {
-    sum_image returned _
-      and after sum_image returned _ { refuse_to_destroy(image, path) returned _ }
+    scan_image returned _
+      and after scan_image returned _ { refuse_to_destroy(image, path) returned _ }
   }
 
   claim before io.save(path, _) {
@@ -22,10 +22,10 @@ pub fn sign(image: Path?, out: Path, layout: Layout) {
   // The only file that's written is --out, which gets a whole signature in one save.
   claim never uses files except [files.read, io.save]
   claim before io.save(path, file, durable) {
-    path == out and durable and any sum_image(_, _, stop_after, _) returned scan {
+    path == out and durable and any scan_image(_, _, stop_after, _) returned scan {
       stop_after == system.no_limit
-        and scan.summed.layout == layout
-        and signature_file.spells(file, scan.summed)
+        and scan.signature.layout == layout
+        and signature_file.spells(file, scan.signature)
     }
   }
 
@@ -43,13 +43,15 @@ pub fn sign(image: Path?, out: Path, layout: Layout) {
   // The signature is that of the named image, which was read without being seen to change.
   claim before reading.open_image(opened) { opened == image }
   claim before io.save(_, file) {
-    any read_image(_, _, _, _) returned reading { signature_file.spells(file, reading.scan.summed) }
+    any read_image(_, _, _, _) returned reading {
+      signature_file.spells(file, reading.scan.signature)
+    }
   }
 
   // Only a regular file is ever signed as empty.
   claim before io.save(_, _) {
     every read_image(_, _, _, _) returned reading {
-      reading.scan.summed.image_size > 0 or reading.is_regular_file
+      reading.scan.signature.image_size > 0 or reading.is_regular_file
     }
   }
 
@@ -57,14 +59,14 @@ pub fn sign(image: Path?, out: Path, layout: Layout) {
   reading = read_image(image, layout)
   if not reading.is_regular_file {
     // A pipe whose writer failed at once looks just like an empty image.
-    if reading.scan.summed.image_size == 0 {
+    if reading.scan.signature.image_size == 0 {
       fail Trouble { message: "the image is an empty stream, so it won't be signed" }
     }
 
-    refuse_to_destroy_source(reading.scan.summed, out)
+    refuse_to_destroy_source(reading.scan.signature, out)
   }
 
-  encoded = signature_file.encode(reading.scan.summed)
+  encoded = signature_file.encode(reading.scan.signature)
 
   // Reading can take minutes, and another file may have been put there since.
   refuse_to_destroy(image, out)
