@@ -20,7 +20,7 @@ spec fn is_in_doubt(size: Int) -> Bool {
     or any io.File.read_at(_, at, _) returned count { at + count != size }
 }
 
-// Sums an image, and fails if it's a regular file that changes or is replaced meanwhile. A locator
+// Scans an image, and fails if it's a regular file that changes or is replaced meanwhile. A locator
 // gets the same bytes, so the image is only read once.
 pub fn read_image(
   image: Path?,
@@ -78,35 +78,20 @@ pub fn read_image(
     }
   }
 
-  file = open_image(image) else return Reading {
-    scan: scan_image(io.stdin(), layout, stop_after, locator),
-    is_regular_file: false,
+  file = open_image(image) else {
+    scan = scan_image(io.stdin(), layout, stop_after, locator)
+    return Reading { scan, is_regular_file: false }
   }
 
   // This comes first, because a reader stops at the size that the file had when it was made.
-  start = file.stat()
-
-  // An image of another size gets no report on its blocks, so there's nothing to locate in it.
-  signed_size = locator?.signed.image_size
-  has_other_size = signed_size is some(size) and start.size != size and size_is_true(file, start)
-  useful_locator = if has_other_size { none } else { locator }
-  scan = scan_image(file.reader(), layout, stop_after, useful_locator) catch e {
-    refuse_if_changed(image, file, start)  // A read fails if the file has shrunk.
-    fail e
+  opened = OpenImage { path: image, start: file.stat(), file }
+  scan = if locator?.signed.image_size is some(size) and opened.has_other_size(size) {
+    opened.scan_without_locating(layout, stop_after, size)
+  } else {
+    opened.scan(layout, stop_after, locator)
   }
 
-  refuse_if_changed(image, file, start)
-  if has_other_size and scan.signature.image_size == signed_size { fail changed(file) }
-  Reading { scan, is_regular_file: start.kind == :file }
-}
-
-// Whether it's a regular file that's seen to end where its size says. One in /proc says 0, and one
-// in /sys says 4096, whatever it has. If this read fails, the reading proper may still work.
-fn size_is_true(file: io.File, stat: io.Stat) -> Bool {
-  if stat.kind != :file or stat.size <= 0 { return false }
-
-  var ending: [u8; 2] = [0; 2]
-  (file.read_at(stat.size - 1, edit ending) catch _ { return false }) == 1
+  Reading { scan, is_regular_file: opened.start.kind == :file }
 }
 
 // Returns none if it's standard input, and that can only be read as a stream.
@@ -117,20 +102,64 @@ fn open_image(image: Path?) -> io.File? {
   if image is some(path) { io.open(path) } else { io.open_stdin() }
 }
 
-fn refuse_if_changed(image: Path?, file: io.File, start: io.Stat) {
-  if start.kind != :file { return }
+// `path` is none for standard input, and `start` is how the file looked before it was read.
+type OpenImage { path: Path?, file: io.File, start: io.Stat }
 
-  // The name may lead to another file by now, which is the one that the user would go on to use.
-  named = if image is some(path) { io.stat(path) } else { none }
-  if has_changed(start, file.stat()) or (named is some(now) and has_changed(start, now)) {
-    fail changed(file)
+// ## An image that changes
+
+fn OpenImage.scan(self, layout: Layout, stop_after: Size, take locator: Locator?) -> Scan {
+  proved require is_fresh(locator, layout)
+
+  scan = scan_image(@file.reader(), layout, stop_after, locator) catch e {
+    @refuse_if_changed()  // A read fails if the file has shrunk.
+    fail e
   }
+
+  @refuse_if_changed()
+  scan
 }
 
-fn changed(file: io.File) -> Trouble {
-  Trouble { message: "\"{file.name}\": the image changed while it was read" }
+fn OpenImage.refuse_if_changed(self) {
+  if @start.kind != :file { return }
+
+  // The name may lead to another file by now, which is the one that the user would go on to use.
+  named = if @path is some(path) { io.stat(path) } else { none }
+  if has_changed(@start, @file.stat()) or (named is some(now) and has_changed(@start, now)) {
+    fail @changed()
+  }
 }
 
 fn has_changed(start: io.Stat, now: io.Stat) -> Bool {
   not now.is_same_file(start) or now.size != start.size or now.modified != start.modified
+}
+
+fn OpenImage.changed(self) -> Trouble {
+  Trouble { message: "\"{@file.name}\": the image changed while it was read" }
+}
+
+// ## The shortcut for a file of another size
+
+// Whether it's a regular file that's seen to end somewhere else than at the signed size. Its stated
+// size isn't enough, since a file in /proc says 0, and one in /sys says 4096, whatever it has. If
+// the trial read fails, the reading proper may still work.
+fn OpenImage.has_other_size(self, signed_size: Size) -> Bool {
+  if @start.kind != :file or @start.size == signed_size or @start.size <= 0 { return false }
+
+  var ending: [u8; 2] = [0; 2]
+  (@file.read_at(@start.size - 1, edit ending) catch _ { return false }) == 1
+}
+
+// An image of another size gets no report on its blocks, so there's nothing to locate in it.
+fn OpenImage.scan_without_locating(
+  self,
+  layout: Layout,
+  stop_after: Size,
+  signed_size: Size,
+) -> Scan {
+  scan = @scan(layout, stop_after, none)
+
+  // It was seen to end somewhere else, so it has changed since, even if its stated size and time
+  // don't show that. Otherwise it would go on to be compared, with none of its changes located.
+  if scan.signature.image_size == signed_size { fail @changed() }
+  scan
 }
