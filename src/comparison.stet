@@ -3,8 +3,8 @@ part proofs/comparison
 
 import ./blind { Position, Verdict }
 import ./field { Element }
-import ./ledger { Exclusion, Ledger, are_accounts_of, is_named, named_bytes }
-import ./ranges { Range }
+import ./ledger { Exclusion, Ledger, are_accounts_of, named_bytes }
+import ./ranges { Range, is_named }
 import ./signature { Layout, Signature }
 import ./sums
 

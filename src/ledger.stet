@@ -2,7 +2,7 @@
 part proofs/ledger
 
 import ./blind { Position, are_rising }
-import ./ranges { Range }
+import ./ranges { Range, is_named }
 import ./signature { Layout }
 import ./sums { max_block_size }
 
@@ -13,10 +13,6 @@ pub data Exclusion {
 }
 
 // ## The rules, a byte at a time
-
-pub spec fn is_named(ranges: [Range], at: Int) -> Bool {
-  any range in ranges { range.start <= at < range.end }
-}
 
 // How many of the bytes from `from` up to `end` are named, however often.
 pub spec fn named_bytes(ranges: [Range], from: Int, end: Int) -> Int {

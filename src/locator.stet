@@ -5,8 +5,8 @@ part proofs/locator
 import ./blind { Position }
 import ./comparison { changes_in_block, verdict_on }
 import ./field { Element }
-import ./ledger { Ledger, is_named, named_positions }
-import ./ranges { Range }
+import ./ledger { Ledger, named_positions }
+import ./ranges { Range, is_named }
 import ./repair { Change }
 import ./signature { Builder, Layout, Signature }
 import ./sums { sums_of }

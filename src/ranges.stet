@@ -11,11 +11,14 @@ Range is Shown {
   }
 }
 
+pub spec fn is_named(ranges: [Range], at: Int) -> Bool {
+  any range in ranges { range.start <= at < range.end }
+}
+
 // Adds a byte to some ranges, as part of the last if it comes just after that.
 pub fn add_byte(edit ranges: List<Range>, at: Size) {
   claim every other: Size {
-    (any range in ranges { range.start <= other < range.end })
-      == (other == at or any range in old ranges { range.start <= other < range.end })
+    is_named(ranges, other) == (other == at or is_named(old ranges, other))
   }
 
   if ranges.last() is some(last) and last.end == at {
@@ -37,15 +40,9 @@ pub type Cursor {
   }
   claim @next <= @sorted.size and every i in 0..@next { @sorted[i].end <= @asked }
 
-pub spec fn Cursor.covers(self, at: Int) -> Bool {
-  any range in @sorted { range.start <= at < range.end }
-}
-
 pub fn Cursor.new(ranges: [Range]) -> Cursor {
   claim result.asked == 0
-  claim every at: Size {
-    result.covers(at) == any range in ranges { range.start <= at < range.end }
-  }
+  claim every at: Size { is_named(result.sorted, at) == is_named(ranges, at) }
 
   Cursor { sorted: ranges.sorted_by(range => range.start) }
 }
@@ -55,9 +52,9 @@ pub fn Cursor.first_from(edit self, at: Size) -> Size? {
   proved require @asked <= at
 
   claim @sorted == old @sorted and @asked == at
-  claim if result is some(first) { at <= first and @covers(first) }
+  claim if result is some(first) { at <= first and is_named(@sorted, first) }
   claim every other: Size {
-    if at <= other and @covers(other) { result is some(first) and first <= other }
+    if at <= other and is_named(@sorted, other) { result is some(first) and first <= other }
   }
 
   @asked = proof_only(at)
@@ -68,7 +65,7 @@ pub fn Cursor.first_from(edit self, at: Size) -> Size? {
 pub fn Cursor.has(edit self, at: Size) -> Bool {
   proved require @asked <= at
 
-  claim @sorted == old @sorted and @asked == at and result == @covers(at)
+  claim @sorted == old @sorted and @asked == at and result == is_named(@sorted, at)
 
   @first_from(at) == at
 }

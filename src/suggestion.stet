@@ -6,9 +6,9 @@ part proofs/suggestion
 import ./blind { Position }
 import ./comparison { order_is_ignored, verdict_on }
 import ./field { Element }
-import ./ledger { Ledger, is_named, sums_left }
+import ./ledger { Ledger, sums_left }
 import ./locator { Finding }
-import ./ranges { Cursor, Range }
+import ./ranges { Cursor, Range, is_named }
 import ./signature { Layout, Signature }
 import ./sums
 
