@@ -240,39 +240,6 @@ fn record(edit findings: List<Finding>, take finding: Finding) {
   }
 }
 
-pub spec fn Finding.locates(self, layout: Layout, at: Int) -> Bool {
-  self is :located(block, changes)
-    and any change in changes { block * layout.block_size + change.position == at }
-}
-
-// Whether the ranges name just the located bytes.
-pub spec fn are_located(located: [Range], findings: [Finding], layout: Layout) -> Bool {
-  every at: Size {
-    is_named(located, at) == any finding in findings { finding.locates(layout, at) }
-  }
-}
-
-pub fn located_ranges(findings: [Finding], layout: Layout) -> List<Range> {
-  claim are_located(result, findings, layout)
-
-  var located = List<Range>()
-  for finding in findings {
-    :located(block, changes) = finding else continue
-    spec earlier = located
-    for i, change in changes {
-      invariant every at: Size {
-        is_named(located, at)
-          == (is_named(earlier, at)
-            or any added in changes[..i] { block * layout.block_size + added.position == at })
-      }
-
-      ranges.add_byte(edit located, block * layout.block_size + change.position)
-    }
-  }
-
-  located
-}
-
 // ## The promises
 
 // Whether these are just the changed bytes of a block that aren't ignored, with their true values.
@@ -342,50 +309,5 @@ pub proof fn findings_are_true(
     }
   } by {
     a_fitting_finding_is_true(finding, signed, ignored, original, image, block)
-  }
-}
-
-// The promise about ignoring just the located bytes, for any image and any signature. `compare`
-// claims that a block's result is its `verdict_on` and its `sums_left`.
-pub proof fn ignoring_the_located_bytes_works(
-  findings: [Finding],
-  signed: Signature,
-  seen: Signature,
-  image: [u8],
-  ignored: [Range],
-  suggested: [Range],
-  block: Size,
-) {
-  spec layout = signed.layout
-
-  require seen.layout == layout,
-    seen.is_of(image),
-    image.size == signed.image_size,
-    block < layout.block_count(image.size)
-  require are_findings_of(findings, signed, ignored, image, layout.block_count(image.size))
-  require are_located(suggested, findings, layout)
-
-  spec wider = ignored + suggested
-  spec verdict = verdict_on(signed, seen.block_sums(block), wider, block)
-  claim if any finding in findings { finding is :located(located, _) and located == block } {
-    verdict == :agrees
-  } else {
-    verdict == verdict_on(signed, seen.block_sums(block), ignored, block)
-      and ledger.sums_left(wider, layout, block) == ledger.sums_left(ignored, layout, block)
-  }
-
-  start = block * layout.block_size
-  bytes = layout.block_of(image, block)
-  prove seen.block_sums(block) == sums_of(bytes, layout.sums_per_block)
-
-  if findings.find_where(finding => finding is :located(located, _) and located == block)
-      is some(index) {
-    if findings[index] is :located(_, changes) {
-      only_its_own_bytes_are_suggested(findings, signed, ignored, image, suggested, block, changes)
-      a_located_block_agrees(findings[index], changes, signed, ignored, wider, block, bytes)
-    }
-  } else {
-    only_its_own_bytes_are_suggested(findings, signed, ignored, image, suggested, block, [])
-    the_same_positions_are_named(ignored, wider, start, layout.block_size)
   }
 }

@@ -51,8 +51,10 @@ fn located(block: Size, positions: [Int]) -> Finding {
   :located(block, positions.map(position => Change { position, was: u8(position), now: 0xfe }))
 }
 
+// The image has 7 blocks.
 fn added_lines(layout: Layout, findings: [Finding]) -> Text {
-  location_lines(layout, findings) + suggestion_line(locator.located_ranges(findings, layout))
+  suggested = suggestion.suggest(findings, layout, 7 * layout.block_size, [], 1)
+  location_lines(layout, findings) + suggestion_line(suggested.ranges)
 }
 
 test "a run of changes ends with its block, but the suggested range goes on" {

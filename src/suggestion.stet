@@ -6,11 +6,12 @@ part proofs/suggestion
 import ./blind { Position }
 import ./comparison { order_is_ignored, verdict_on }
 import ./field { Element }
-import ./ledger { Ledger, sums_left }
-import ./locator { Finding }
+import ./ledger { Ledger, named_positions, sums_left }
+import ./locator { Finding, are_findings_of, differs }
 import ./ranges { Cursor, Range, is_named }
+import ./repair { Change }
 import ./signature { Layout, Signature }
-import ./sums
+import ./sums { sums_of }
 
 pub type WordSize = Int where it is 1 | 2 | 4 | 8 | 16, "must be 1, 2, 4, 8 or 16"
 
@@ -20,6 +21,22 @@ pub data Suggestion {
 }
 
 // ## The rules
+
+spec fn is_located(findings: [Finding], block: Int) -> Bool {
+  any finding in findings { finding is :located(number, _) and number == block }
+}
+
+spec fn locates(finding: Finding, layout: Layout, at: Int) -> Bool {
+  finding is :located(block, changes)
+    and any change in changes { block * layout.block_size + change.position == at }
+}
+
+// Whether the ranges name just the located bytes.
+spec fn are_located(located: [Range], findings: [Finding], layout: Layout) -> Bool {
+  every at: Size {
+    is_named(located, at) == any finding in findings { locates(finding, layout, at) }
+  }
+}
 
 // Whether `words` names just those of the image's bytes that share a word with a located one.
 spec fn are_words_of(
@@ -36,10 +53,6 @@ spec fn are_words_of(
 
 spec fn shares_a_word(range: Range, at: Int, word_size: WordSize) -> Bool {
   any other in range.start..range.end { other / word_size == at / word_size }
-}
-
-spec fn is_located(findings: [Finding], block: Int) -> Bool {
-  any finding in findings { finding is :located(located, _) and located == block }
 }
 
 // Whether ignoring the words too would leave a located block a sum, or cost any other block none.
@@ -109,7 +122,7 @@ pub fn suggest(
   ignored: [Range],
   word_size: WordSize,
 ) -> Suggestion {
-  spec bytes = locator.located_ranges(findings, layout)
+  spec bytes = located_ranges(findings, layout)
   claim if are_inside(bytes, image_size) {
     is_suggestion(
       result.ranges,
@@ -132,7 +145,7 @@ pub fn suggest(
     falls_short(result.ranges, layout, ignored, whole_words(bytes, word_size, image_size), block)
   }
 
-  located = locator.located_ranges(findings, layout)
+  located = located_ranges(findings, layout)
   if word_size == 1 or located.is_empty() { return Suggestion { ranges: located } }
 
   words = whole_words(located, word_size, image_size)
@@ -181,6 +194,27 @@ pub fn suggest(
   }
 
   Suggestion { ranges: suggested, cramped_blocks }
+}
+
+fn located_ranges(findings: [Finding], layout: Layout) -> List<Range> {
+  claim are_located(result, findings, layout)
+
+  var located = List<Range>()
+  for finding in findings {
+    :located(block, changes) = finding else continue
+    spec earlier = located
+    for i, change in changes {
+      invariant every at: Size {
+        is_named(located, at)
+          == (is_named(earlier, at)
+            or any added in changes[..i] { block * layout.block_size + added.position == at })
+      }
+
+      ranges.add_byte(edit located, block * layout.block_size + change.position)
+    }
+  }
+
+  located
 }
 
 // The ranges may overlap, and the image's last word may be short.
@@ -240,7 +274,8 @@ fn room_by_block(
 // ## The promises
 
 // The promises about the suggested `--ignore`, for any image, signature and word size. `suggest`,
-// `whole_words` and `located_ranges` claim what this needs of the three lists of ranges.
+// `whole_words` and `located_ranges` claim what this needs of the three lists of ranges, and
+// `compare` claims that a block's result is its `verdict_on` and its `sums_left`.
 pub proof fn the_suggestion_works(
   findings: [Finding],
   signed: Signature,
@@ -259,8 +294,8 @@ pub proof fn the_suggestion_works(
     seen.is_of(image),
     image.size == signed.image_size,
     block < layout.block_count(image.size)
-  require locator.are_findings_of(findings, signed, ignored, image, layout.block_count(image.size))
-  require locator.are_located(located, findings, layout)
+  require are_findings_of(findings, signed, ignored, image, layout.block_count(image.size))
+  require are_located(located, findings, layout)
   require are_words_of(words, located, word_size, image.size)
   require if are_inside(located, image.size) {
     is_suggestion(suggested, findings, layout, ignored, located, words)
@@ -283,7 +318,7 @@ pub proof fn the_suggestion_works(
       and sums_left(wider, layout, block) == sums_left(ignored, layout, block)
   }
 
-  locator.located_bytes_are_inside(findings, signed, ignored, image)
+  located_bytes_are_inside(findings, signed, ignored, image)
   prove are_inside(located, image.size)
   prove every at: Size {
     if is_named(located, at) { is_named(words, at) }
@@ -291,7 +326,7 @@ pub proof fn the_suggestion_works(
 
   joining_names_both(ignored, suggested)
   joining_names_both(ignored, located)
-  locator.ignoring_the_located_bytes_works(findings, signed, seen, image, ignored, located, block)
+  ignoring_the_located_bytes_works(findings, signed, seen, image, ignored, located, block)
   naming_more(signed, seen.block_sums(block), ignored + located, wider, block)
   if has_room(findings, layout, ignored, words, block) {
     // The suggestion costs the block no more than the words would.

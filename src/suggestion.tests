@@ -1,5 +1,4 @@
 import sim
-import ./repair { Change }
 
 // `places` is the located bytes, in order.
 fn findings_at(places: [Int], layout: Layout) -> List<Finding> {
