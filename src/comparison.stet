@@ -2,6 +2,7 @@
 part proofs/comparison
 
 import ./blind { Position, Verdict }
+import ./blocks { Blocks }
 import ./field { Element }
 import ./ledger { Exclusion, Ledger, are_accounts_of, named_bytes }
 import ./ranges { Range, is_named }
@@ -9,7 +10,7 @@ import ./signature { Layout, Signature }
 import ./sums
 
 // Neighboring blocks that have the same result.
-pub data Run { first_block: Size, block_count: Size, verdict: Verdict, sums_left: Size }
+pub data Run { blocks: Blocks, verdict: Verdict, sums_left: Size }
 
 // Both lists are in the order of the image.
 pub data Comparison {
@@ -19,13 +20,12 @@ pub data Comparison {
   runs: List<Run>,
 }
 
-pub spec fn Run.end(self) -> Int { @first_block + @block_count }
-
 // Whether each of the first `count` blocks is in exactly one run.
 pub spec fn are_runs_of(runs: [Run], count: Int) -> Bool {
-  (if runs.last() is some(last) { last.end() } else { 0 }) == count and every i, run in runs {
-    run.block_count > 0 and run.first_block == if i == 0 { 0 } else { runs[i - 1].end() }
-  }
+  (if runs.last() is some(last) { last.blocks.end() } else { 0 }) == count
+    and every i, run in runs {
+      run.blocks.first == if i == 0 { 0 } else { runs[i - 1].blocks.end() }
+    }
 }
 
 // How many of the bytes from `from` up to `end` changed, and aren't ignored.
@@ -110,7 +110,7 @@ pub spec fn are_results_of(
   ignored: [Range],
 ) -> Bool {
   are_runs_of(runs, signed.layout.block_count(signed.image_size)) and every run in runs {
-    every block in run.first_block..run.end() {
+    every block in run.blocks.first..run.blocks.end() {
       keeps_promises(signed, seen, ignored, block, run.verdict, run.sums_left)
     }
   }
@@ -140,7 +140,7 @@ pub fn compare(signed: Signature, seen: Signature, ignored: [Range]) -> Comparis
 
     // A block only joins a run that has its result, so each run is right about all of its blocks.
     invariant every run in runs {
-      every earlier in run.first_block..run.end() {
+      every earlier in run.blocks.first..run.blocks.end() {
         keeps_promises(signed, seen, ignored, earlier, run.verdict, run.sums_left)
       }
     }
@@ -161,19 +161,19 @@ pub fn compare(signed: Signature, seen: Signature, ignored: [Range]) -> Comparis
 }
 
 pub spec fn sums_lost(runs: [Run], layout: Layout) -> Int {
-  runs.sum(run => run.block_count * (layout.sums_per_block - run.sums_left))
+  runs.sum(run => run.blocks.count() * (layout.sums_per_block - run.sums_left))
 }
 
 fn record(edit runs: List<Run>, block: Size, verdict: Verdict, sums_left: Size) {
   if runs.last() is some(last) and last.verdict == verdict and last.sums_left == sums_left {
-    runs[runs.size - 1].block_count += 1
+    runs[runs.size - 1].blocks = Blocks { first: last.blocks.first, last: block }
   } else {
-    runs.push(Run { first_block: block, block_count: 1, verdict, sums_left })
+    runs.push(Run { blocks: Blocks.one(block), verdict, sums_left })
   }
 }
 
 pub fn Comparison.blocks_that(self, verdict: Verdict) -> Int {
-  @runs.sum(run => if run.verdict == verdict { run.block_count } else { 0 })
+  @runs.sum(run => if run.verdict == verdict { run.blocks.count() } else { 0 })
 }
 
 // The verdict on the whole image.
@@ -210,7 +210,7 @@ pub proof fn image_verdict_is_right(
   require are_results_of(found.runs, signed, seen, ignored)
 
   spec layout = signed.layout
-  spec blocks = layout.block_count(image.size)
+  spec count = layout.block_count(image.size)
 
   // An image that changed only in ignored bytes is never said to differ.
   claim if every at in 0..image.size { image[at] == original[at] or is_named(ignored, at) } {
@@ -218,7 +218,7 @@ pub proof fn image_verdict_is_right(
   }
 
   // It differs if any block has other changes, and no more of them than it has sums left.
-  claim every block in 0..blocks {
+  claim every block in 0..count {
     if 1
         <= changes_in_block(original, image, ignored, layout, block)
         <= ledger.sums_left(ignored, layout, block) {
@@ -229,19 +229,19 @@ pub proof fn image_verdict_is_right(
   // Unless it differs, it agrees exactly when every block has a sum left.
   claim if found.verdict() != :differs {
     (found.verdict() == :agrees)
-      == every block in 0..blocks { ledger.sums_left(ignored, layout, block) > 0 }
+      == every block in 0..count { ledger.sums_left(ignored, layout, block) > 0 }
   }
 
   // If it agrees, it promises no more than was checked.
   claim if found.verdict() == :agrees and found.fewest_sums_left() is some(promised) {
-    every block in 0..blocks {
+    every block in 0..count {
       not (1 <= changes_in_block(original, image, ignored, layout, block) <= promised)
     }
   }
 
-  runs_cover_the_blocks(found.runs, blocks)
+  runs_cover_the_blocks(found.runs, count)
   prove every run in found.runs {
-    every block in run.first_block..run.end() {
+    every block in run.blocks.first..run.blocks.end() {
       run.sums_left == ledger.sums_left(ignored, layout, block)
         and is_right(
           run.verdict,
@@ -252,7 +252,7 @@ pub proof fn image_verdict_is_right(
   }
 
   if every at in 0..image.size { image[at] == original[at] or is_named(ignored, at) } {
-    prove every block in 0..blocks {
+    prove every block in 0..count {
       changes_in_block(original, image, ignored, layout, block) == 0
     }
   }

@@ -13,7 +13,8 @@ test "a byte that's named twice costs one sum" {
   result = compared(image, image, eight_by_four, ranges_of("7-9 6-8 7 6-8 9"))
   expect result.exclusions.map(each => (each.range.start, each.repeated_bytes, each.sums_used))
     == [(6, 0, 3), (6, 3, 0), (7, 2, 1), (7, 1, 0), (9, 1, 0)]
-  expect result.runs == [Run { first_block: 0, block_count: 2, verdict: :agrees, sums_left: 2 }]
+  expect result.runs
+    == [Run { blocks: Blocks { first: 0, last: 1 }, verdict: :agrees, sums_left: 2 }]
 }
 
 test "a block that's unchecked doesn't hide one that differs" {
@@ -78,8 +79,8 @@ test "matches the spec's words" (seed: u8) {
   result = compared(original, image, layout, ignored)
   var blocks = List<(Verdict, Int)>()
   for run in result.runs {
-    expect run.first_block == blocks.size
-    blocks.grow_by(run.block_count, (run.verdict, run.sums_left))
+    expect run.blocks.first == blocks.size
+    blocks.grow_by(run.blocks.count(), (run.verdict, run.sums_left))
   }
 
   expect blocks == expected

@@ -3,6 +3,7 @@
 part proofs/locator
 
 import ./blind { Position }
+import ./blocks { Blocks }
 import ./comparison { changes_in_block, verdict_on }
 import ./field { Element }
 import ./ledger { Ledger, named_positions }
@@ -11,28 +12,20 @@ import ./repair { Change }
 import ./signature { Builder, Layout, Signature }
 import ./sums { sums_of }
 
-// Neighboring blocks that differ, and in each of which at least so many bytes changed.
-pub data Unlocated { first_block: Size, block_count: Size, at_least: Size }
-
-pub type Finding = located(block: Size, changes: List<Change>) | unlocated(Unlocated)
+// Either a block's changes, or blocks that differ and in each of which at least so many bytes
+// changed.
+pub type Finding =
+  | located(block: Size, changes: List<Change>)
+  | unlocated(blocks: Blocks, at_least: Size)
 
 // ## The rules
 
-pub spec fn Finding.first_block(self) -> Int {
+pub spec fn Finding.blocks(self) -> Blocks {
   match self {
-    :located(block, _) => block
-    :unlocated(run) => run.first_block
+    :located(block, _) => Blocks.one(block)
+    :unlocated(blocks, _) => blocks
   }
 }
-
-pub spec fn Finding.end(self) -> Int {
-  match self {
-    :located(block, _) => block + 1
-    :unlocated(run) => run.first_block + run.block_count
-  }
-}
-
-pub spec fn Finding.covers(self, block: Int) -> Bool { @first_block() <= block < @end() }
 
 // Whether a check says that a block with these bytes differs.
 pub spec fn differs(signed: Signature, ignored: [Range], block: Int, bytes: [u8]) -> Bool {
@@ -56,7 +49,7 @@ pub spec fn Finding.fits(
   named = named_positions(ignored, block * layout.block_size, layout.block_size)
   0 <= block < layout.block_count(signed.image_size) and match self {
     :located(_, changes) => repair.is_repair(changes, signed.block_sums(block), named, bytes)
-    :unlocated(run) => run.at_least == ledger.sums_left(ignored, layout, block) / 2 + 1
+    :unlocated(_, at_least) => at_least == ledger.sums_left(ignored, layout, block) / 2 + 1
       and every changes: List<Change> {
         not repair.is_repair(changes, signed.block_sums(block), named, bytes)
       }
@@ -74,17 +67,17 @@ pub spec fn are_findings_of(
   opaque
 
   (every k, finding in findings {
-    finding.first_block() < finding.end() <= count
-      and every i in 0..k { findings[i].end() <= finding.first_block() }
+    finding.blocks().last < count
+      and every i in 0..k { findings[i].blocks().last < finding.blocks().first }
   })
     and (every finding in findings {
-      every block in finding.first_block()..finding.end() {
+      every block in finding.blocks().first..finding.blocks().end() {
         finding.fits(signed, ignored, block, signed.layout.block_of(image, block))
       }
     })
     and every block in 0..count {
       differs(signed, ignored, block, signed.layout.block_of(image, block))
-        == any finding in findings { finding.covers(block) }
+        == any finding in findings { finding.blocks().has(block) }
     }
 }
 
@@ -196,9 +189,7 @@ fn examine(
 
   claim (result is not none) == differs(signed, ignored, block, bytes)
   claim if result is some(finding) {
-    finding.first_block() == block
-      and finding.end() == block + 1
-      and finding.fits(signed, ignored, block, bytes)
+    finding.blocks() == Blocks.one(block) and finding.fits(signed, ignored, block, bytes)
   }
 
   signed_sums = signed.block_sums(block)
@@ -222,19 +213,19 @@ fn examine(
   }
 
   at_least = (signed_sums.size - positions.size) / 2 + 1
-  :unlocated(Unlocated { first_block: block, block_count: 1, at_least })
+  :unlocated(Blocks.one(block), at_least)
 }
 
 // Neighboring blocks that aren't located share a finding, if they have the same number.
 fn record(edit findings: List<Finding>, take finding: Finding) {
   claim is_recorded(old findings, finding, findings)
 
-  if finding is :unlocated(next)
-      and findings.last() is some(:unlocated(run))
-      and run.first_block + run.block_count == next.first_block
-      and run.at_least == next.at_least {
+  if finding is :unlocated(next, at_least)
+      and findings.last() is some(:unlocated(earlier, number))
+      and earlier.last + 1 == next.first
+      and number == at_least {
     findings[findings.size - 1] =
-      :unlocated(Unlocated { ..run, block_count: run.block_count + next.block_count })
+      :unlocated(Blocks { first: earlier.first, last: next.last }, at_least)
   } else {
     findings.push(finding)
   }
@@ -293,18 +284,18 @@ pub proof fn findings_are_true(
 
   // "At least" is never too high.
   claim every finding in findings {
-    if finding is :unlocated(run) and finding.covers(block) {
-      run.at_least == most + 1 and changed >= run.at_least
+    if finding is :unlocated(_, at_least) and finding.blocks().has(block) {
+      at_least == most + 1 and changed >= at_least
     }
   }
 
   a_few_changes_differ(signed, ignored, original, image, block)
   prove every finding in findings {
-    if finding.covers(block) {
+    if finding.blocks().has(block) {
       match finding {
         :located(_, changes) =>
           changed > most or are_true_changes(changes, original, image, ignored, layout, block)
-        :unlocated(run) => run.at_least == most + 1 and changed > most
+        :unlocated(_, at_least) => at_least == most + 1 and changed > most
       }
     }
   } by {

@@ -15,19 +15,15 @@ fn findings_of(signed: Signature, image: [u8], ignored: [Range]) -> List<Finding
   locator.finish()
 }
 
-fn unlocated(first_block: Size, block_count: Size, at_least: Size) -> Finding {
-  :unlocated(Unlocated { first_block, block_count, at_least })
-}
-
 test "blocks that aren't located are joined only if they're neighbors with the same number" {
   signed = Signature.of(Layout { block_size: 4, sums_per_block: 3 }, "....".repeat(7))
   ignored = [Range { start: 7, end: 8 }, Range { start: 10, end: 12 }]
   expect findings_of(signed, "XX..XX..X.......XX..X...XX..", ignored) == [
-    unlocated(0, 2, 2),
-    unlocated(2, 1, 1),
-    unlocated(4, 1, 2),
+    :unlocated(Blocks { first: 0, last: 1 }, 2),
+    :unlocated(Blocks.one(2), 1),
+    :unlocated(Blocks.one(4), 2),
     :located(5, [Change { position: 0, was: '.', now: 'X' }]),
-    unlocated(6, 1, 2),
+    :unlocated(Blocks.one(6), 2),
   ]
 }
 
@@ -80,7 +76,7 @@ test "matches the ticket's words" (seed: u8) {
       if changes.size <= most {
         :located(start / block_size, changes.sorted_by(change => change.position))
       } else {
-        unlocated(start / block_size, 1, most + 1)
+        :unlocated(Blocks.one(start / block_size), most + 1)
       }
     )
   }
@@ -90,8 +86,8 @@ test "matches the ticket's words" (seed: u8) {
   for finding in findings_of(signed, image, ignored) {
     match finding {
       :located(_, _) => by_block.push(finding)
-      :unlocated(run) => for i in 0..run.block_count {
-        by_block.push(unlocated(run.first_block + i, 1, run.at_least))
+      :unlocated(blocks, at_least) => for block in blocks.first..=blocks.last {
+        by_block.push(:unlocated(Blocks.one(block), at_least))
       }
     }
   }

@@ -1,8 +1,9 @@
 // The result of a check, in words: a line for each exclusion, one for each run of blocks with the
 // same result, any lines on where the changes are, and the verdict.
+import ./blocks { Blocks }
 import ./comparison { Comparison, Run }
 import ./ledger { Exclusion }
-import ./locator { Finding, Unlocated }
+import ./locator { Finding }
 import ./ranges { Range }
 import ./repair { Change }
 import ./signature { Layout }
@@ -44,15 +45,18 @@ pub fn describe_wrong_size(signed_size: Size, seen_size: Size) -> Text {
 fn exclusion_line(found: Comparison, exclusion: Exclusion) -> Text {
   spec named = exclusion.range
   spec size = counted(named.size(), "byte")
-  spec where_it_is =
-    blocks(named.start / found.layout.block_size, (named.end - 1) / found.layout.block_size)
+  spec where_it_is = Blocks {
+    first: named.start / found.layout.block_size,
+    last: (named.end - 1) / found.layout.block_size,
+  }
+
   claim result.starts_with(
     "ignored {named} ({size} in {where_it_is}): used {exclusion.sums_used} sum"
   )
 
   Exclusion { range, repeated_bytes, sums_used } = exclusion
   block_size = found.layout.block_size
-  place = blocks(range.start / block_size, (range.end - 1) / block_size)
+  place = Blocks { first: range.start / block_size, last: (range.end - 1) / block_size }
   var line = "ignored {range} ({counted(range.size(), "byte")} in {place}): "
   line.add("used {counted(sums_used, "sum")}")
 
@@ -66,36 +70,35 @@ fn exclusion_line(found: Comparison, exclusion: Exclusion) -> Text {
 }
 
 fn run_line(found: Comparison, run: Run) -> Text {
-  spec last = run.end() - 1
+  spec last = run.blocks.last
   spec all_sums = counted(found.layout.sums_per_block, "sum")
-  spec ending = if run.block_count == 1 { "" } else { " in each" }
+  spec ending = if run.blocks.count() == 1 { "" } else { " in each" }
   spec word = match run.verdict {
-    :agrees => if run.block_count == 1 { "agrees" } else { "agree" }
-    :differs => if run.block_count == 1 { "differs" } else { "differ" }
+    :agrees => if run.blocks.count() == 1 { "agrees" } else { "agree" }
+    :differs => if run.blocks.count() == 1 { "differs" } else { "differ" }
     :unchecked => "unchecked"
   }
 
   claim result.starts_with(
-    if run.block_count == 1 { "block {last} (" } else { "blocks {run.first_block}-{last} (" }
+    if run.blocks.count() == 1 { "block {last} (" } else { "blocks {run.blocks.first}-{last} (" }
   )
   claim result.ends_with("): {word}, {run.sums_left} of {all_sums} left{ending}")
 
   layout = found.layout
-  end_block = run.first_block + run.block_count
   bytes = Range {
-    start: run.first_block * layout.block_size,
-    end: min(end_block * layout.block_size, found.image_size),
+    start: run.blocks.first * layout.block_size,
+    end: min((run.blocks.last + 1) * layout.block_size, found.image_size),
   }
 
   verdict = match run.verdict {
-    :agrees => if run.block_count == 1 { "agrees" } else { "agree" }
-    :differs => if run.block_count == 1 { "differs" } else { "differ" }
+    :agrees => if run.blocks.count() == 1 { "agrees" } else { "agree" }
+    :differs => if run.blocks.count() == 1 { "differs" } else { "differ" }
     :unchecked => "unchecked"
   }
 
   sums_left = "{run.sums_left} of {counted(layout.sums_per_block, "sum")} left"
-  in_each = if run.block_count == 1 { "" } else { " in each" }
-  "{blocks(run.first_block, end_block - 1)} ({bytes}): {verdict}, {sums_left}{in_each}"
+  in_each = if run.blocks.count() == 1 { "" } else { " in each" }
+  "{run.blocks} ({bytes}): {verdict}, {sums_left}{in_each}"
 }
 
 fn location_lines(layout: Layout, findings: [Finding]) -> Text {
@@ -105,7 +108,7 @@ fn location_lines(layout: Layout, findings: [Finding]) -> Text {
   for finding in findings {
     match finding {
       :located(block, changes) => text.add(changed_lines(layout, block, changes))
-      :unlocated(run) => text.add("{unlocated_line(run)}\n")
+      :unlocated(blocks, at_least) => text.add("{unlocated_line(blocks, at_least)}\n")
     }
   }
 
@@ -133,10 +136,9 @@ fn changed_lines(layout: Layout, block: Size, changes: [Change]) -> Text {
   text
 }
 
-fn unlocated_line(run: Unlocated) -> Text {
-  place = blocks(run.first_block, run.first_block + run.block_count - 1)
-  in_each = if run.block_count == 1 { "" } else { " in each" }
-  "not located in {place}: at least {counted(run.at_least, "byte")} changed{in_each}"
+fn unlocated_line(blocks: Blocks, at_least: Size) -> Text {
+  in_each = if blocks.count() == 1 { "" } else { " in each" }
+  "not located in {blocks}: at least {counted(at_least, "byte")} changed{in_each}"
 }
 
 // There's a line for each run of neighbors.
@@ -146,7 +148,8 @@ fn no_room_lines(cramped_blocks: [Size]) -> Text {
   var text = "", run_start: Size = 0
   for i, block in cramped_blocks {
     if cramped_blocks.get(i + 1) == block + 1 { continue }
-    text.add("no room for whole words in {blocks(cramped_blocks[run_start], block)}\n")
+    blocks = Blocks { first: cramped_blocks[run_start], last: block }
+    text.add("no room for whole words in {blocks}\n")
     run_start = i + 1
   }
 
@@ -184,10 +187,6 @@ fn verdict_line(found: Comparison) -> Text {
     :unchecked =>
       "UNCHECKED: no sums left in {unchecked} of {total}, and no changes found elsewhere"
   }
-}
-
-fn blocks(first: Int, last: Int) -> Text {
-  if first == last { "block {first}" } else { "blocks {first}-{last}" }
 }
 
 fn counted(n: Int, noun: Str) -> Text {

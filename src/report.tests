@@ -61,8 +61,8 @@ test "a run of changes ends with its block, but the suggested range goes on" {
   findings = [
     located(0, [0, 2, 3]),
     located(1, [0]),
-    :unlocated(Unlocated { first_block: 2, block_count: 2, at_least: 3 }),
-    :unlocated(Unlocated { first_block: 4, block_count: 1, at_least: 1 }),
+    :unlocated(Blocks { first: 2, last: 3 }, 3),
+    :unlocated(Blocks.one(4), 1),
     located(6, [2]),
   ]
 
@@ -79,7 +79,7 @@ test "a run of changes ends with its block, but the suggested range goes on" {
 }
 
 test "nothing is suggested if no byte was located" {
-  findings: List<Finding> = [:unlocated(Unlocated { first_block: 0, block_count: 1, at_least: 2 })]
+  findings: List<Finding> = [:unlocated(Blocks.one(0), 2)]
   expect added_lines(Layout { block_size: 4, sums_per_block: 3 }, findings)
     == "not located in block 0: at least 2 bytes changed\n"
 }

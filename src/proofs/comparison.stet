@@ -91,14 +91,14 @@ proof fn block_keeps_promises(
 proof fn runs_cover_the_blocks(runs: [Run], count: Int) {
   require are_runs_of(runs, count)
 
-  claim every run in runs { run.end() <= count }
+  claim every run in runs { run.blocks.end() <= count }
   claim every block in 0..count {
-    any run in runs { run.first_block <= block < run.end() }
+    any run in runs { run.blocks.has(block) }
   }
 
   decreases runs.size
 
   if runs.last() is some(last) {
-    runs_cover_the_blocks(runs[..runs.size - 1], last.first_block)
+    runs_cover_the_blocks(runs[..runs.size - 1], last.blocks.first)
   }
 }

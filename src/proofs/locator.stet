@@ -25,13 +25,12 @@ proof fn positions_are_named(
 // Whether the finding was added to the list, or joined to its last one.
 spec fn is_recorded(earlier: [Finding], finding: Finding, findings: [Finding]) -> Bool {
   findings == earlier + [finding]
-    or (finding is :unlocated(next)
-      and earlier.last() is some(:unlocated(run))
-      and findings.last() is some(:unlocated(joined))
-      and findings == earlier.with_item_at(earlier.size - 1, :unlocated(joined))
-      and (joined.first_block, joined.at_least) == (run.first_block, run.at_least)
-      and (next.first_block, next.at_least) == (run.first_block + run.block_count, run.at_least)
-      and joined.block_count == run.block_count + next.block_count)
+    or (finding is :unlocated(next, at_least)
+      and earlier.last() is some(:unlocated(blocks, number))
+      and findings.last() is some(:unlocated(joined, _))
+      and findings == earlier.with_item_at(earlier.size - 1, :unlocated(joined, at_least))
+      and (next.first, at_least) == (blocks.end(), number)
+      and (joined.first, joined.last) == (blocks.first, next.last))
 }
 
 proof fn later_bytes_change_nothing(
@@ -66,8 +65,8 @@ proof fn one_more_block(
   require are_findings_of(earlier, signed, ignored, finished, block)
   require (finding is not none) == differs(signed, ignored, block, bytes)
   require if finding is some(found) {
-    found.first_block() == block
-      and found.end() == block + 1
+    found.blocks().first == block
+      and found.blocks().last == block
       and found.fits(signed, ignored, block, bytes)
       and is_recorded(earlier, found, findings)
   } else {
@@ -78,12 +77,11 @@ proof fn one_more_block(
 
   image = finished + bytes
   later_bytes_change_nothing(earlier, signed, ignored, finished, bytes, block)
-  if finding is some(:unlocated(next))
+  if finding is some(:unlocated(_, _))
       and findings.size == earlier.size
-      and earlier.last() is some(:unlocated(run))
-      and findings.last() is some(:unlocated(joined)) {
-    prove every other in run.first_block..=block {
-      Finding.unlocated(joined).fits(signed, ignored, other, signed.layout.block_of(image, other))
+      and findings.last() is some(joined) {
+    prove every other in joined.blocks().first..=block {
+      joined.fits(signed, ignored, other, signed.layout.block_of(image, other))
     }
   }
 }
@@ -111,7 +109,7 @@ proof fn a_fitting_finding_is_true(
       and are_true_changes(changes, original, image, ignored, layout, block)
   }
 
-  claim if finding is :unlocated(run) { run.at_least == left / 2 + 1 }
+  claim if finding is :unlocated(_, at_least) { at_least == left / 2 + 1 }
 
   start = block * layout.block_size
   end = min(start + layout.block_size, image.size)

@@ -11,7 +11,7 @@ proof fn changes_are_inside_their_block(
   at: Int,
 ) {
   spec layout = signed.layout
-  spec block = finding.first_block()
+  spec block = finding.blocks().first
 
   require finding.fits(signed, ignored, block, layout.block_of(image, block))
 
