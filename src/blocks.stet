@@ -20,3 +20,20 @@ Blocks is Shown {
     if @first == @last { "block {@first}" } else { "blocks {@first}-{@last}" }
   }
 }
+
+pub spec fn is_listed(list: [Blocks], block: Int) -> Bool {
+  any blocks in list { blocks.has(block) }
+}
+
+// Adds a block to a list, as part of the last entry if that ends with it or just before it.
+pub fn add(edit list: List<Blocks>, block: Size) {
+  claim every other: Int {
+    is_listed(list, other) == (other == block or is_listed(old list, other))
+  }
+
+  if list.last() is some(latest) and latest.last <= block <= latest.last + 1 {
+    list[list.size - 1] = Blocks { first: latest.first, last: block }
+  } else {
+    list.push(Blocks.one(block))
+  }
+}

@@ -16,7 +16,7 @@ pub fn describe(found: Comparison, findings: [Finding], suggested: Suggestion) -
     == found.exclusions.flat_map(exclusion => "{exclusion_line(found, exclusion)}\n".bytes)
       + found.runs.flat_map(run => "{run_line(found, run)}\n".bytes)
       + location_lines(found.layout, findings).bytes
-      + no_room_lines(suggested.cramped_blocks).bytes
+      + no_room_lines(suggested.no_room).bytes
       + suggestion_line(suggested.ranges).bytes
       + "{verdict_line(found)}\n".bytes
 
@@ -27,7 +27,7 @@ pub fn describe(found: Comparison, findings: [Finding], suggested: Suggestion) -
     == found.exclusions.flat_map(exclusion => "{exclusion_line(found, exclusion)}\n".bytes)
       + found.runs.flat_map(run => "{run_line(found, run)}\n".bytes)
   text.add(location_lines(found.layout, findings))
-  text.add(no_room_lines(suggested.cramped_blocks))
+  text.add(no_room_lines(suggested.no_room))
   text.add(suggestion_line(suggested.ranges))
   text.add("{verdict_line(found)}\n")
   text
@@ -141,18 +141,11 @@ fn unlocated_line(blocks: Blocks, at_least: Size) -> Text {
   "not located in {blocks}: at least {counted(at_least, "byte")} changed{in_each}"
 }
 
-// There's a line for each run of neighbors.
-fn no_room_lines(cramped_blocks: [Size]) -> Text {
-  claim if cramped_blocks.is_empty() { result == "" }
+fn no_room_lines(no_room: [Blocks]) -> Text {
+  claim if no_room.is_empty() { result == "" }
 
-  var text = "", run_start: Size = 0
-  for i, block in cramped_blocks {
-    if cramped_blocks.get(i + 1) == block + 1 { continue }
-    blocks = Blocks { first: cramped_blocks[run_start], last: block }
-    text.add("no room for whole words in {blocks}\n")
-    run_start = i + 1
-  }
-
+  var text = ""
+  for blocks in no_room { text.add("no room for whole words in {blocks}\n") }
   text
 }
 

@@ -4,6 +4,7 @@
 part proofs/suggestion
 
 import ./blind { Position }
+import ./blocks { Blocks, is_listed }
 import ./comparison { order_is_ignored, verdict_on }
 import ./field { Element }
 import ./ledger { Ledger, named_positions, sums_left }
@@ -17,7 +18,7 @@ pub type WordSize = Int where it is 1 | 2 | 4 | 8 | 16, "must be 1, 2, 4, 8 or 1
 
 pub data Suggestion {
   ranges: List<Range> = [],
-  cramped_blocks: List<Size> = [],  // those in which the ranges leave out part of a word, in order
+  no_room: List<Blocks> = [],  // the blocks in which the ranges leave out part of a word, in order
 }
 
 // ## The rules
@@ -56,7 +57,7 @@ spec fn shares_a_word(range: Range, at: Int, word_size: WordSize) -> Bool {
 }
 
 // Whether ignoring the words too would leave a located block a sum, or cost any other block none.
-spec fn has_room(
+spec fn can_pay_for_words(
   findings: [Finding],
   layout: Layout,
   ignored: [Range],
@@ -69,8 +70,8 @@ spec fn has_room(
   if is_located(findings, block) { left > 0 } else { left == sums_left(ignored, layout, block) }
 }
 
-// Whether it names the located bytes, and wherever there's room, the rest of the words that isn't
-// ignored already.
+// Whether it names the located bytes, and in each block that can pay for the words, the rest of
+// them that isn't ignored already.
 spec fn is_suggestion(
   suggested: [Range],
   findings: [Finding],
@@ -84,7 +85,7 @@ spec fn is_suggestion(
       == (is_named(located, at)
         or (is_named(words, at)
           and not is_named(ignored, at)
-          and has_room(findings, layout, ignored, words, at / layout.block_size)))
+          and can_pay_for_words(findings, layout, ignored, words, at / layout.block_size)))
   }
 }
 
@@ -93,7 +94,9 @@ spec fn is_left_out(suggested: [Range], ignored: [Range], words: [Range], at: In
   is_named(words, at) and not is_named(ignored, at) and not is_named(suggested, at)
 }
 
-spec fn falls_short(
+// Whether the suggestion leaves out such a byte in this block. A block that can't pay for the words
+// still has room, if all of their bytes in it are located or ignored.
+spec fn has_no_room(
   suggested: [Range],
   layout: Layout,
   ignored: [Range],
@@ -134,24 +137,26 @@ pub fn suggest(
     )
   }
 
-  // A block is listed as cramped exactly when a byte of the words is left out in it.
+  // A block is listed as having no room exactly when a byte of the words is left out in it.
   claim every at: Size {
     if is_left_out(result.ranges, ignored, whole_words(bytes, word_size, image_size), at) {
-      result.cramped_blocks.has(at / layout.block_size)
+      is_listed(result.no_room, at / layout.block_size)
     }
   }
 
-  claim every block in result.cramped_blocks {
-    falls_short(result.ranges, layout, ignored, whole_words(bytes, word_size, image_size), block)
+  claim every block: Size {
+    if is_listed(result.no_room, block) {
+      has_no_room(result.ranges, layout, ignored, whole_words(bytes, word_size, image_size), block)
+    }
   }
 
   located = located_ranges(findings, layout)
   if word_size == 1 or located.is_empty() { return Suggestion { ranges: located } }
 
   words = whole_words(located, word_size, image_size)
-  room = room_by_block(findings, layout, image_size, ignored, words)
+  can_pay = can_pay_by_block(findings, layout, image_size, ignored, words)
   var in_words = Cursor(words), in_located = Cursor(located), in_ignored = Cursor(ignored)
-  var suggested = List<Range>(), cramped_blocks = List<Size>(), done: Size = 0
+  var suggested = List<Range>(), no_room = List<Blocks>(), done: Size = 0
   while in_words.first_from(done) is some(at) {
     invariant in_words.asked <= done and in_located.asked <= done and in_ignored.asked <= done
     invariant every earlier: Size {
@@ -159,41 +164,43 @@ pub fn suggest(
         == (earlier < done
           and is_named(words, earlier)
           and (is_named(located, earlier)
-            or (has_room(findings, layout, ignored, words, earlier / layout.block_size)
+            or (can_pay_for_words(findings, layout, ignored, words, earlier / layout.block_size)
               and not is_named(ignored, earlier))))
     }
 
     invariant every earlier in 0..done {
       if is_left_out(located, ignored, words, earlier)
-          and not has_room(findings, layout, ignored, words, earlier / layout.block_size) {
-        cramped_blocks.has(earlier / layout.block_size)
+          and not can_pay_for_words(findings, layout, ignored, words, earlier / layout.block_size) {
+        is_listed(no_room, earlier / layout.block_size)
       }
     }
 
-    invariant every block in cramped_blocks {
-      not has_room(findings, layout, ignored, words, block)
-        and falls_short(located, layout, ignored, words, block)
+    invariant every block: Size {
+      if is_listed(no_room, block) {
+        not can_pay_for_words(findings, layout, ignored, words, block)
+          and has_no_room(located, layout, ignored, words, block)
+      }
     }
 
     block = at / layout.block_size
-    prove room[block] == has_room(findings, layout, ignored, words, block)
+    prove can_pay[block] == can_pay_for_words(findings, layout, ignored, words, block)
     prove every skipped in done..at { not is_named(words, skipped) }
     is_ignored = in_ignored.has(at)
-    if in_located.has(at) or (room[block] and not is_ignored) {
+    if in_located.has(at) or (can_pay[block] and not is_ignored) {
       ranges.add_byte(edit suggested, at)
-    } else if not is_ignored and cramped_blocks.last() != block {
+    } else if not is_ignored {
       prove is_left_out(located, ignored, words, at)
-      cramped_blocks.push(block)
+      blocks.add(edit no_room, block)
     }
 
-    prove if is_left_out(located, ignored, words, at) and not room[block] {
-      cramped_blocks.has(block)
+    prove if is_left_out(located, ignored, words, at) and not can_pay[block] {
+      is_listed(no_room, block)
     }
 
     done = at + 1
   }
 
-  Suggestion { ranges: suggested, cramped_blocks }
+  Suggestion { ranges: suggested, no_room }
 }
 
 fn located_ranges(findings: [Finding], layout: Layout) -> List<Range> {
@@ -235,8 +242,8 @@ fn rounded_out(range: Range, word_size: WordSize, image_size: Size) -> Range {
   }
 }
 
-// Says for each block whether it has room for the words, by charging for them as a check would.
-fn room_by_block(
+// Says for each block whether it can pay for the words, by charging for them as a check would.
+fn can_pay_by_block(
   findings: [Finding],
   layout: Layout,
   image_size: Size,
@@ -245,7 +252,7 @@ fn room_by_block(
 ) -> List<Bool> {
   claim result.size == layout.block_count(image_size)
   claim every block, answer in result {
-    answer == has_room(findings, layout, ignored, words, block)
+    answer == can_pay_for_words(findings, layout, ignored, words, block)
   }
 
   var located = Set<Size>()
@@ -256,19 +263,19 @@ fn room_by_block(
   }
 
   var without = Ledger(layout, ignored), with_words = Ledger(layout, ignored + words)
-  var room = List<Bool>()
+  var can_pay = List<Bool>()
   for block in 0..layout.block_count(image_size) {
-    invariant room.size == block and without.block == block and with_words.block == block
+    invariant can_pay.size == block and without.block == block and with_words.block == block
 
     spec start = block * layout.block_size
     proof order_is_ignored(without.ranges, ignored, start, start + layout.block_size)
     proof order_is_ignored(with_words.ranges, ignored + words, start, start + layout.block_size)
     had = layout.sums_per_block - without.spend_sums().size
     left = layout.sums_per_block - with_words.spend_sums().size
-    room.push(if located.has(block) { left > 0 } else { left == had })
+    can_pay.push(if located.has(block) { left > 0 } else { left == had })
   }
 
-  room
+  can_pay
 }
 
 // ## The promises
@@ -328,7 +335,7 @@ pub proof fn the_suggestion_works(
   joining_names_both(ignored, located)
   ignoring_the_located_bytes_works(findings, signed, seen, image, ignored, located, block)
   naming_more(signed, seen.block_sums(block), ignored + located, wider, block)
-  if has_room(findings, layout, ignored, words, block) {
+  if can_pay_for_words(findings, layout, ignored, words, block) {
     // The suggestion costs the block no more than the words would.
     naming_more(signed, seen.block_sums(block), wider, ignored + words, block)
   } else {

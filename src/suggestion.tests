@@ -51,6 +51,13 @@ fn any_range(image_size: Size) -> Range {
   Range { start, end: min(start + 1 + Sim.below(sim.one_of([1, 3, 30])), image_size) }
 }
 
+// The first and last of each run of neighbors, among some rising numbers.
+fn runs_of(numbers: [Int]) -> List<(Int, Int)> {
+  firsts = numbers.filter(n => not numbers.has(n - 1))
+  lasts = numbers.filter(n => not numbers.has(n + 1))
+  List.filled_by(firsts.size, i => (firsts[i], lasts[i]))
+}
+
 // The model goes a byte at a time. Small blocks make a word cross several of them.
 test "matches the ticket's words, wherever those keep rule 11" (seed: u8) {
   block_size = 2 + seed % 40
@@ -71,19 +78,17 @@ test "matches the ticket's words, wherever those keep rule 11" (seed: u8) {
     located.extend(others.filter(_ => Sim.below(10) == 0).first_items(sums_left / 2))
   }
 
-  var named = List<Int>(), cramped_blocks = List<Size>()
+  var named = List<Int>(), no_room = List<Int>()
   for block, (others, sums_left) in blocks {
     own = others.filter(at => located.has(at))
     share = others.filter(at => located.any(other => other / word_size == at / word_size))
     clashes = if own.is_empty() { sums_left > 0 } else { share.size >= sums_left }
     named.extend(if clashes { own } else { share })
-    if share.any(at => not named.has(at)) { cramped_blocks.push(block) }
+    if share.any(at => not named.has(at)) { no_room.push(block) }
   }
 
-  starts = named.filter(at => not named.has(at - 1))
-  lasts = named.filter(at => not named.has(at + 1))
   expect suggest(findings_at(located, layout), layout, size, ignored, word_size) == Suggestion {
-    ranges: List.filled_by(starts.size, i => Range { start: starts[i], end: lasts[i] + 1 }),
-    cramped_blocks,
+    ranges: runs_of(named).map(((first, last)) => Range { start: first, end: last + 1 }),
+    no_room: runs_of(no_room).map(((first, last)) => Blocks { first, last }),
   }
 }
