@@ -1,4 +1,5 @@
 import sim
+import ./helpers { any_range }
 
 fn compared(original: [u8], image: [u8], layout: Layout, ignored: [Range]) -> Comparison {
   compare(Signature.of(layout, original), Signature.of(layout, image), ignored)
@@ -27,11 +28,6 @@ test "a block that's unchecked doesn't hide one that differs" {
 
 test "an empty image agrees" {
   expect compared("", "", eight_by_four, []).verdict() == :agrees
-}
-
-fn any_range(image_size: Size) -> Range {
-  start = Sim.below(image_size)
-  Range { start, end: min(start + 1 + Sim.below(sim.one_of([1, 3, 30])), image_size) }
 }
 
 // The model compares the bytes themselves, and knows nothing of the algebra.

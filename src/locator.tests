@@ -1,4 +1,5 @@
 import sim
+import ./helpers { any_range }
 import ./signature { Summer }
 
 // Passes the image on in pieces of random sizes.
@@ -36,14 +37,9 @@ test "bytes past the signed size aren't held" {
   expect locator.held.is_empty()
 }
 
-fn any_range(image_size: Size) -> Range {
-  start = Sim.below(image_size)
-  Range { start, end: min(start + 1 + Sim.below(sim.one_of([1, 3, 30])), image_size) }
-}
-
-// The model compares the bytes themselves. A block gets no more changes than its sums left less t,
-// since more than that could pass for t others.
-test "matches the ticket's words" (seed: u8) {
+// The model compares the bytes themselves. A block gets no more changes than its sums left less
+// the most that can be located, since more than that could pass for a few others.
+test "a block is located just when its changes are at most half its sums left" (seed: u8) {
   block_size = 1 + seed % 16
   count = 1 + Sim.below(block_size)
   original = List.filled_by(1 + Sim.below(60), _ => u8(Sim.below(256)))

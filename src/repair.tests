@@ -51,7 +51,7 @@ fn sums_with(bytes: [u8], count: sums.Count, position: Position, extra: Int) -> 
   })
 }
 
-// This tries every value for every byte, as the ticket words it, so it's only for 2 or 3 sums left.
+// This tries every value for every byte, so it's only for 2 or 3 sums left, which can locate one.
 fn found_by_trying(
   signed: [Element],
   image: [u8],

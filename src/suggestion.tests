@@ -1,4 +1,5 @@
 import sim
+import ./helpers { any_range, runs_of }
 
 // `places` is the located bytes, in order.
 fn findings_at(places: [Int], layout: Layout) -> List<Finding> {
@@ -46,20 +47,11 @@ test "a word stops short of a block that isn't located, unless that has no sums 
   expect suggested_for([9], 4, "11 15-19") == "8-10"
 }
 
-fn any_range(image_size: Size) -> Range {
-  start = Sim.below(image_size)
-  Range { start, end: min(start + 1 + Sim.below(sim.one_of([1, 3, 30])), image_size) }
-}
-
-// The first and last of each run of neighbors, among some rising numbers.
-fn runs_of(numbers: [Int]) -> List<(Int, Int)> {
-  firsts = numbers.filter(n => not numbers.has(n - 1))
-  lasts = numbers.filter(n => not numbers.has(n + 1))
-  List.filled_by(firsts.size, i => (firsts[i], lasts[i]))
-}
-
-// The model goes a byte at a time. Small blocks make a word cross several of them.
-test "matches the ticket's words, wherever those keep rule 11" (seed: u8) {
+// The model goes a byte at a time. Words clash with a located block if they'd take all of its sums,
+// and with any other if they'd take one. Small blocks make a word cross several of them.
+test "a block gets its share of the words if it has room, or else just its located bytes" (
+  seed: u8,
+) {
   block_size = 2 + seed % 40
   layout = Layout { block_size, sums_per_block: block_size - Sim.below(block_size - 1) }
   word_size: WordSize = each(1, 2, 4, 8, 16)
