@@ -6,6 +6,10 @@ import server/scenarios {
 }
 import sim
 import tasks
+import ./helpers { runs_of }
+import ./report_lines {
+  is_located, lines_of, located_bytes, result_of, suggested_bytes, suggested_option, without,
+}
 import ./signature { Signature }
 import ./signature_file
 
@@ -608,123 +612,95 @@ test "--word is refused for any other size, and without --locate" with scenarios
   })
 }
 
-fn is_location(line: Str) -> Bool {
-  ["changed ", "not located in ", "to ignore the located "].any(start => line.starts_with(start))
+// The firmware, with a byte overwritten for each drawn number.
+fn changed_firmware(places: [u8]) -> List<u8> {
+  var image = copy firmware.bytes
+  for place in places { image[place % image.size] = place }
+  image
 }
 
-test "--locate only adds lines, whatever the image" (places: List<u8>, ignored: List<u8>)
+// Turns drawn numbers into positions in an image of this size.
+fn inside(drawn: [u8], size: Size) -> List<Int> { drawn.map(n => Int(n) % size) }
+
+// The same, but a position may also be just past the end, which `check` refuses.
+fn inside_or_just_past(drawn: [u8], size: Size) -> List<Int> { inside(drawn, size + 1) }
+
+// Checks an image against "sig", and ignores each of the positions.
+fn check_ignoring(image: [u8], positions: [Int], options: Str) -> CommandResult {
+  run_command("check - sig {positions.map(at => "-i {at} ").join("")}{options}", input: image)
+}
+
+test "--locate only adds lines, whatever the image" (places: List<u8>, drawn: List<u8>)
     with scenarios {
   with_tool(() => {
-    var image = copy firmware.bytes
-    for place in places { image[place % image.size] = place }
-    options = ignored.map(at => " -i {at % 36}").join("")
+    image = changed_firmware(places)
+    ignored = inside_or_just_past(drawn, image.size)
     write_file("sig", encoded(firmware, 16, 6))
 
-    plain = run_command("check - sig{options}", input: image)
-    located = run_command("check - sig -l{options}", input: image)
-    others = located.stdout.lines().filter(line => not is_location(line))
-    expect CommandResult { ..located, stdout: others.map(line => "{line}\n").join("") } == plain
+    expect without(check_ignoring(image, ignored, "-l"), [:changed, :unlocated, :suggestion])
+      == check_ignoring(image, ignored, "")
   })
 }
 
-fn without_suggestion(result: CommandResult) -> CommandResult {
-  starts = ["no room for whole words in ", "to ignore the located "]
-  others = result.stdout.lines().filter(line => not starts.any(start => line.starts_with(start)))
-  CommandResult { ..result, stdout: others.map(line => "{line}\n").join("") }
-}
-
-test "--word changes only the suggestion, whatever the image" (places: List<u8>, ignored: List<u8>)
-    with scenarios {
+test "--word changes only the suggestion and the lines about room, whatever the image" (
+  places: List<u8>,
+  drawn: List<u8>,
+) with scenarios {
   with_tool(() => {
-    var image = copy firmware.bytes
-    for place in places { image[place % image.size] = place }
-    options = ignored.first_items(8).map(at => " -i {at % 36}").join("")
+    image = changed_firmware(places)
+    ignored = inside_or_just_past(drawn.first_items(8), image.size)
     write_file("sig", encoded(firmware, 11, 6))
 
-    by_byte = run_command("check - sig -l{options}", input: image)
-    by_word = run_command("check - sig -l -w {each(2, 4, 8, 16)}{options}", input: image)
-    expect without_suggestion(by_word) == without_suggestion(by_byte)
+    by_byte = check_ignoring(image, ignored, "-l")
+    by_word = check_ignoring(image, ignored, "-l -w {each(2, 4, 8, 16)}")
+    expect without(by_word, [:no_room, :suggestion]) == without(by_byte, [:no_room, :suggestion])
   })
-}
-
-// A block's result in a report, as in "differ, 5".
-fn block_result(report: Str, block: Int) -> Text {
-  for line in report.lines() {
-    [noun, numbers, _, verdict, left, ..] = line.words().list() else continue
-    (first, last) = numbers.cut('-')
-    if noun is "block" | "blocks"
-        and first.to_int() is some(low)
-        and (last else first).to_int() is some(high)
-        and low <= block <= high {
-      return "{verdict.replace("s,", ",")} {left}"
-    }
-  }
-
-  panic("the report has no line for block {block}")
 }
 
 test "the suggested --ignore makes the located blocks agree, and changes no other" (
   places: List<u8>,
-  ignored: List<u8>,
+  drawn: List<u8>,
 ) with scenarios {
   with_tool(() => {
-    var image = copy firmware.bytes
-    for place in places { image[place % image.size] = place }
-    options = ignored.first_items(8).map(at => " -i {at % 35}").join("")
+    image = changed_firmware(places)
+    ignored = inside(drawn.first_items(8), image.size)
     write_file("sig", encoded(firmware, each(16, 13), 6))  // Words can cross blocks of 13.
 
-    word = each("", " -w 2", " -w 4", " -w 16")
-    before = run_command("check - sig -l{word}{options}", input: image).stdout
-    suggestion = before.cut_text("to ignore the located bytes, add: ").1?.cut('\n').0 else ""
-    after = run_command("check - sig{options} {suggestion}", input: image).stdout
+    before = check_ignoring(image, ignored, each("-l", "-l -w 2", "-l -w 4", "-l -w 16"))
+    after = check_ignoring(image, ignored, suggested_option(before))
     for block in 0..3 {
-      if before.contains(" in block {block}): was ") {
-        expect block_result(after, block).starts_with("agree,")
+      if is_located(before, block) {
+        expect result_of(after, block).0 == "agree"
       } else {
-        expect block_result(after, block) == block_result(before, block)
+        expect result_of(after, block) == result_of(before, block)
       }
     }
   })
 }
 
-// The rest of each of a report's lines that begins with `start`.
-fn lines_after(report: Str, start: Str) -> List<Text> {
-  report.lines().filter_map(line => copy try line.strip_prefix(start))
-}
-
-fn bytes_named(text: Str) -> List<Int> {
-  range = ranges.parse(text)
-  List.filled_by(range.size(), i => range.start + i)
-}
-
-// This goes only by what the report says, as its reader would.
 test "the suggestion names whole words, except in just the blocks that are said to have no room" (
   places: List<u8>,
-  ignored: List<u8>,
+  drawn: List<u8>,
 ) with scenarios {
   with_tool(() => {
     block_size: BlockSize = each(3, 10, 16)
     word_size = each(2, 4, 16)
-    write_file("sig", encoded(zeros_with([]), block_size, min(block_size, 8)))
-    named = ignored.first_items(8).map(at => Int(at % 80))
-    report = run_command(
-      "check - sig -l -w {word_size}{named.map(at => " -i {at}").join("")}",
-      input: zeros_with(places.map(at => Int(at % 80))),
-    ).stdout
+    original = zeros_with([])
+    image = zeros_with(inside(places, original.size))
+    ignored = inside(drawn.first_items(8), image.size)
+    write_file("sig", encoded(original, block_size, min(block_size, 8)))
 
-    located = lines_after(report, "changed ").flat_map(line => bytes_named(line.cut(' ').0))
-    suggested = lines_after(report, "to ignore the located bytes, add: --ignore ")
-      .flat_map(line => line.split(',').list().flat_map(range => bytes_named(range)))
-    var blocks = List
-      .filled_by(80, at => at)
+    printed = check_ignoring(image, ignored, "-l -w {word_size}")
+    located = located_bytes(printed)
+    suggested = suggested_bytes(printed)
+    var no_room = List
+      .filled_by(image.size, at => at)
       .filter(at => located.any(other => other / word_size == at / word_size))
-      .filter(at => not named.has(at) and not suggested.has(at))
+      .filter(at => not ignored.has(at) and not suggested.has(at))
       .map(at => at / block_size)
-    blocks.dedup()
-    firsts = blocks.filter(block => not blocks.has(block - 1))
-    lasts = blocks.filter(block => not blocks.has(block + 1))
-    expect lines_after(report, "no room for whole words in ") == List.filled_by(firsts.size, i => {
-      if firsts[i] == lasts[i] { "block {firsts[i]}" } else { "blocks {firsts[i]}-{lasts[i]}" }
+    no_room.dedup()
+    expect lines_of(printed, :no_room) == runs_of(no_room).map(((first, last)) => {
+      if first == last { "block {first}" } else { "blocks {first}-{last}" }
     })
   })
 }
