@@ -708,17 +708,22 @@ test "the suggestion names whole words, except in just the blocks that are said 
 // What a user has after a command: what it printed, and the file "sig".
 data Outcome { result: CommandResult, saved: List<u8>? }
 
-// Runs a command on an image that "sig" was made from, and calls `change` before its nth file
-// operation. Returns none if it has fewer.
-fn outcome_with_change(command: Str, image: [u8], n: Int, change: concurrent fn()) -> Outcome? {
-  main_host().edit_disk(disk => { disk.files["fw"] = copy image })
-  write_file("sig", encoded(image, 4096, 1))
-  (result, change_was_made) =
-    sim.pause_at_file_operation(n, 1m, () => run_command(command), _ => change())
+// Runs a command once for each of its file operations, and calls `change` just before that one.
+// Each run begins with the image in "fw", and its signature in "sig".
+fn outcomes_with_change(command: Str, image: [u8], change: concurrent fn()) -> List<Outcome> {
+  var outcomes = List<Outcome>()
+  loop {
+    main_host().edit_disk(disk => { disk.files["fw"] = copy image })
+    write_file("sig", encoded(image, 4096, 1))
+    (result, change_was_made) =
+      sim.pause_at_file_operation(outcomes.size + 1, 1m, () => run_command(command), _ => change())
 
-  if change_was_made is none { return none }
-  Outcome { result, saved: read_file_bytes("sig") }
+    if change_was_made is none { return outcomes }
+    outcomes.push(Outcome { result, saved: read_file_bytes("sig") })
+  }
 }
+
+fn refused_as_changed() -> CommandResult { trouble("\"fw\": the image changed while it was read") }
 
 type ImageSize = Int where 0 <= it <= 20_000
 
@@ -740,23 +745,15 @@ test "whenever an image is rewritten, the answer is for one whole version, or th
       Outcome { result: run_command(command), saved: read_file_bytes("sig") }
     })
 
-    refusal = Outcome {
-      result: trouble("\"fw\": the image changed while it was read"),
-      saved: older,
-    }
-
-    var operation = 1, was_refused = false
-    while outcome_with_change(command, first, operation, () => {
+    outcomes = outcomes_with_change(command, first, () => {
       main_host().edit_disk(disk => {
         if keeps_time { disk.files["fw"] = copy second } else { disk.write_file("fw", second) }
       })
-    }) is some(outcome) {
-      expect answers.has(outcome) or outcome == refusal
-      was_refused = was_refused or outcome == refusal
-      operation += 1
-    }
+    })
 
-    expect was_refused
+    refusal = Outcome { result: refused_as_changed(), saved: older }
+    for outcome in outcomes { expect answers.has(outcome) or outcome == refusal }
+    expect outcomes.has(refusal)
   })
 }
 
@@ -764,36 +761,28 @@ test "an image is refused if another file takes its name, but not if it's only m
     with scenarios {
   with_tool(() => {
     is_replaced = each(false, true)
-    image = List.filled(13_000, u8(1))
-    var operation = 1, was_refused = false
-    while outcome_with_change("check fw sig", image, operation, () => {
+    outcomes = outcomes_with_change("check fw sig", List.filled(13_000, u8(1)), () => {
       main_host().run_function(() => io.rename("fw", "moved") catch e { panic("{e}") })
       if is_replaced { write_file("fw", "the next release") }
-    }) is some(outcome) {
-      was_refused =
-        was_refused or outcome.result == trouble("\"fw\": the image changed while it was read")
-      operation += 1
-    }
+    })
 
-    expect was_refused == is_replaced
+    expect outcomes.any(outcome => outcome.result == refused_as_changed()) == is_replaced
   })
 }
 
 test "an image is refused if a file of the same size and time takes its name" with scenarios {
   with_tool(() => {
-    command = each("sign fw -o sig -b 4K -s 2", "check fw sig")
     image = List.filled(13_000, u8(1))
-    var operation = 1, was_refused = false
-    while outcome_with_change(command, image, operation, () => {
-      main_host().edit_disk(disk => { disk.files["twin"] = List.filled(image.size, u8(2)) })
-      main_host().run_function(() => replace_with_twin() catch e { panic("{e}") })
-    }) is some(outcome) {
-      was_refused =
-        was_refused or outcome.result == trouble("\"fw\": the image changed while it was read")
-      operation += 1
-    }
+    outcomes = outcomes_with_change(
+      each("sign fw -o sig -b 4K -s 2", "check fw sig"),
+      image,
+      () => {
+        main_host().edit_disk(disk => { disk.files["twin"] = List.filled(image.size, u8(2)) })
+        main_host().run_function(() => replace_with_twin() catch e { panic("{e}") })
+      },
+    )
 
-    expect was_refused
+    expect outcomes.any(outcome => outcome.result == refused_as_changed())
   })
 }
 
