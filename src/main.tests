@@ -1,11 +1,5 @@
 // These tests run the real main on a simulated machine.
-import file_details
-import server/scenarios {
-  CommandResult, check_all_or_nothing, check_concurrent, main_host, read_file, read_file_bytes,
-  run_command, start_command, write_file,
-}
-import sim
-import tasks
+import server/scenarios { CommandResult, read_file, run_command, write_file }
 import ./helpers { runs_of }
 import ./report_lines {
   is_located, lines_of, located_bytes, result_of, suggested_bytes, suggested_option, without,
@@ -13,27 +7,18 @@ import ./report_lines {
 import ./signature { Signature }
 import ./signature_file
 
-const firmware = "boot....sn=0000;code....cal=00;.end"
+pub const firmware = "boot....sn=0000;code....cal=00;.end"
 
-fn with_tool(scene: fn()) {
+pub fn with_tool(scene: fn()) {
   scenarios.run(main, autostart: false, files: [("fw", firmware)], scene)
 }
 
-fn trouble(message: Str) -> CommandResult {
+pub fn trouble(message: Str) -> CommandResult {
   CommandResult { exit_code: 2, stderr: "blindsum: {message}\n" }
 }
 
-fn encoded(image: [u8], block_size: BlockSize, sums_per_block: sums.Count) -> List<u8> {
+pub fn encoded(image: [u8], block_size: BlockSize, sums_per_block: sums.Count) -> List<u8> {
   signature_file.encode(Signature.of(Layout { block_size, sums_per_block }, image))
-}
-
-test "sign saves the signature of a file, or of standard input" with scenarios {
-  with_tool(() => {
-    expect run_command("sign fw -o a") == CommandResult {}
-    expect read_file_bytes("a") == encoded(firmware, 65_536, 64)
-    expect run_command("sign - -o a --sums 3 --block-size 1K", input: "piped") == CommandResult {}
-    expect read_file_bytes("a") == encoded("piped", 1024, 3)
-  })
 }
 
 test "sign refuses impossible settings and a missing image" with scenarios {
@@ -46,98 +31,6 @@ test "sign refuses impossible settings and a missing image" with scenarios {
     expect run_command("sign fw -o a -s 65536 -b 1M").exit_code == 2
     expect run_command("sign x -o a") == trouble("\"x\": no such file or folder")
     expect read_file("a") is none
-  })
-}
-
-test "sign never saves over an image" with scenarios {
-  with_tool(() => {
-    refusal = trouble("--out names a file that isn't a signature, so it won't be replaced")
-    write_file("empty", "")
-    expect run_command("sign empty -o empty") == trouble("--out is the image itself")
-    expect run_command("sign fw -o empty") == CommandResult {}
-    expect run_command("sign empty -o fw") == refusal
-    expect run_command("sign - -o fw", input: firmware) == refusal
-    expect run_command("sign fw -o ./fw") == trouble("--out is the image itself")
-    expect read_file("fw") == firmware
-  })
-}
-
-test "no image is replaced, whatever it has and however it's read" (bytes: List<u8>)
-    with scenarios {
-  with_tool(() => {
-    image = if each(false, true) { encoded(bytes, 8, 2) } else { copy bytes }
-    write_file("image", image)
-    expect run_command("sign {each("image", "-")} -o image", input: image).exit_code == 2
-    expect read_file_bytes("image") == image
-  })
-}
-
-test "sign keeps a file that only begins like a signature" with scenarios {
-  with_tool(() => {
-    contents = each(concat([encoded(firmware, 16, 6), firmware]), concat(["BLINDSUMS to publish"]))
-    write_file("kept", contents)
-    expect run_command("sign fw -o kept")
-      == trouble("--out names a file that isn't a signature, so it won't be replaced")
-    expect read_file_bytes("kept") == contents
-  })
-}
-
-test "sign replaces a signature whose sums are damaged, but not one that's cut" with scenarios {
-  with_tool(() => {
-    var older = encoded("older", 8, 2)
-    write_file("sig", older[..each(8, 24, older.size - 1)])
-    expect run_command("sign fw -o sig")
-      == trouble("--out names a file that isn't a signature, so it won't be replaced")
-
-    older[signature_file.header_size] ^= 1
-    write_file("sig", older)
-    expect run_command("sign fw -o sig") == CommandResult {}
-    expect read_file_bytes("sig") == encoded(firmware, 65_536, 64)
-  })
-}
-
-test "sign keeps a signature that's piped in as the image, and no other" with scenarios {
-  with_tool(() => {
-    older = encoded("older", 8, 2)
-    write_file("sig", older)
-    expect run_command("sign - -o sig", input: older)
-      == trouble("--out has the same bytes as the image, so it won't be replaced")
-    expect read_file_bytes("sig") == older
-
-    other = encoded("other", 8, 2)
-    expect run_command("sign - -o sig", input: other) == CommandResult {}
-    expect read_file_bytes("sig") == encoded(other, 65_536, 64)
-  })
-}
-
-test "sign refuses an empty pipe, but not an empty file" with scenarios {
-  with_tool(() => {
-    before = each<List<u8>?>(encoded(firmware, 16, 8), [], none)
-    if before is some(bytes) { write_file("sig", bytes) }
-    expect run_command("sign - -o sig", input: "")
-      == trouble("the image is an empty stream, so it won't be signed")
-    expect read_file_bytes("sig") == before
-
-    write_file("nothing", "")
-    expect run_command("sign nothing -o sig") == CommandResult {}
-    expect run_command("check - sig", input: "")
-      == CommandResult { stdout: "AGREES: the image is empty\n" }
-  })
-}
-
-test "sign keeps a file that arrives at --out while the image is read" with scenarios {
-  with_tool(() => {
-    if each(false, true) { write_file("out", encoded("older", 8, 2)) }
-    signing = start_command("sign - -o out")
-    signing.type_text("a slow download")
-    _ = tasks.sleep(1s)
-    write_file("out", firmware)
-    signing.close_input()
-
-    expect signing.wait_for_exit(1m) == 2
-    expect signing.stderr()
-      == trouble("--out names a file that isn't a signature, so it won't be replaced").stderr
-    expect read_file("out") == firmware
   })
 }
 
@@ -702,106 +595,5 @@ test "the suggestion names whole words, except in just the blocks that are said 
     expect lines_of(printed, :no_room) == runs_of(no_room).map(((first, last)) => {
       if first == last { "block {first}" } else { "blocks {first}-{last}" }
     })
-  })
-}
-
-// What a user has after a command: what it printed, and the file "sig".
-data Outcome { result: CommandResult, saved: List<u8>? }
-
-// Runs a command once for each of its file operations, and calls `change` just before that one.
-// Each run begins with the image in "fw", and its signature in "sig".
-fn outcomes_with_change(command: Str, image: [u8], change: concurrent fn()) -> List<Outcome> {
-  var outcomes = List<Outcome>()
-  loop {
-    main_host().edit_disk(disk => { disk.files["fw"] = copy image })
-    write_file("sig", encoded(image, 4096, 1))
-    (result, change_was_made) =
-      sim.pause_at_file_operation(outcomes.size + 1, 1m, () => run_command(command), _ => change())
-
-    if change_was_made is none { return outcomes }
-    outcomes.push(Outcome { result, saved: read_file_bytes("sig") })
-  }
-}
-
-fn refused_as_changed() -> CommandResult { trouble("\"fw\": the image changed while it was read") }
-
-type ImageSize = Int where 0 <= it <= 20_000
-
-// Every byte changes, so an answer for either version shows that none of the other was read.
-test "whenever an image is rewritten, the answer is for one whole version, or there's none" (
-  other_size: ImageSize,
-) with scenarios {
-  set_time_limit(120s)
-  with_tool(() => {
-    command = each("sign fw -o sig -b 4K -s 2", "check fw sig", "check fw sig -l")
-    first = List.filled(13_000, u8(1))
-    second = List.filled(each(first.size, other_size), u8(2))
-    keeps_time = second.size != first.size and each(false, true)
-    older = encoded(first, 4096, 1)
-
-    answers = [copy first, copy second].map(image => {
-      write_file("fw", image)
-      write_file("sig", older)
-      Outcome { result: run_command(command), saved: read_file_bytes("sig") }
-    })
-
-    outcomes = outcomes_with_change(command, first, () => {
-      main_host().edit_disk(disk => {
-        if keeps_time { disk.files["fw"] = copy second } else { disk.write_file("fw", second) }
-      })
-    })
-
-    refusal = Outcome { result: refused_as_changed(), saved: older }
-    for outcome in outcomes { expect answers.has(outcome) or outcome == refusal }
-    expect outcomes.has(refusal)
-  })
-}
-
-test "an image is refused if another file takes its name, but not if it's only moved"
-    with scenarios {
-  with_tool(() => {
-    is_replaced = each(false, true)
-    outcomes = outcomes_with_change("check fw sig", List.filled(13_000, u8(1)), () => {
-      main_host().run_function(() => io.rename("fw", "moved") catch e { panic("{e}") })
-      if is_replaced { write_file("fw", "the next release") }
-    })
-
-    expect outcomes.any(outcome => outcome.result == refused_as_changed()) == is_replaced
-  })
-}
-
-test "an image is refused if a file of the same size and time takes its name" with scenarios {
-  with_tool(() => {
-    image = List.filled(13_000, u8(1))
-    outcomes = outcomes_with_change(
-      each("sign fw -o sig -b 4K -s 2", "check fw sig"),
-      image,
-      () => {
-        main_host().edit_disk(disk => { disk.files["twin"] = List.filled(image.size, u8(2)) })
-        main_host().run_function(() => replace_with_twin() catch e { panic("{e}") })
-      },
-    )
-
-    expect outcomes.any(outcome => outcome.result == refused_as_changed())
-  })
-}
-
-fn replace_with_twin() {
-  time = (io.stat("fw") else panic("there's no image")).modified
-  file_details.set_times("twin", time, time)
-  io.rename("twin", "fw")
-}
-
-test "whatever fails, the signature is the old one or the new one" with scenarios {
-  with_tool(() => {
-    write_file("sig", encoded("older", 8, 2))
-    check_all_or_nothing("sign fw -o sig -b 16 -s 4")
-  })
-}
-
-test "two commands at once act as if one ran after the other" with scenarios {
-  with_tool(() => {
-    write_file("sig", encoded("older", 8, 2))
-    check_concurrent("sign fw -o sig -b 16 -s 4", each("sign fw -o sig -b 8 -s 1", "check fw sig"))
   })
 }
