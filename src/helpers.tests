@@ -14,3 +14,9 @@ pub fn runs_of(numbers: [Int]) -> List<(Int, Int)> {
   lasts = numbers.filter(n => not numbers.has(n + 1))
   List.filled_by(firsts.size, i => (firsts[i], lasts[i]))
 }
+
+// Turns drawn numbers into positions in an image of this size.
+pub fn inside(drawn: [u8], size: Size) -> List<Int> { drawn.map(n => Int(n) % size) }
+
+// The same, but a position may also be just past the end, which `check` refuses.
+pub fn inside_or_just_past(drawn: [u8], size: Size) -> List<Int> { inside(drawn, size + 1) }
