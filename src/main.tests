@@ -97,3 +97,56 @@ test "a release is signed, checked and signed again, by name and through a pipe"
     }
   })
 }
+
+test "one signature serves for an image that agrees, one that differs, and mistakes"
+    with scenarios {
+  with_tool(() => {
+    original = "0123456789abcdefghijklmnopqrstuvwxyzAB"
+    write_file("fw", original)
+    write_file("unit", "012345678XabcdefghijklmnopqrstuvwxyzAB")
+
+    expect run_command("sign fw -o fw.sig -b 10 -s 6") == CommandResult {}
+    expect run_command("sign unit -o fw")
+      == trouble("--out names a file that isn't a signature, so it won't be replaced")
+    expect read_file("fw") == original
+
+    expect run_command("check fw fw.sig -i '12+2, 0x8-0xC' -i 9") == CommandResult {
+      stdout: """
+        ignored 0x8-0xc (5 bytes in blocks 0-1): used 5 sums
+        ignored 0x9 (1 byte in block 0): used 0 sums, 1 byte already ignored
+        ignored 0xc-0xd (2 bytes in block 1): used 1 sum, 1 byte already ignored
+        block 0 (0x0-0x9): agrees, 4 of 6 sums left
+        block 1 (0xa-0x13): agrees, 2 of 6 sums left
+        blocks 2-3 (0x14-0x25): agree, 6 of 6 sums left in each
+        AGREES: any change to up to 2 bytes of a block would have been caught, apart from ignored ones
+
+        """,
+    }
+
+    expect run_command("check unit fw.sig -l -w 4 -i 11,15-19") == CommandResult {
+      exit_code: 1,
+      stdout: """
+        ignored 0xb (1 byte in block 1): used 1 sum
+        ignored 0xf-0x13 (5 bytes in block 1): used 5 sums
+        block 0 (0x0-0x9): differs, 6 of 6 sums left
+        block 1 (0xa-0x13): unchecked, 0 of 6 sums left
+        blocks 2-3 (0x14-0x25): agree, 6 of 6 sums left in each
+        changed 0x9 (1 byte in block 0): was 39, now 58
+        to ignore the located bytes, add: --ignore 0x8-0xa
+        DIFFERS: changes found in 1 of 4 blocks, and no sums left in 1
+
+        """,
+    }
+
+    expect run_command("check - fw.sig -i 37", input: original[..37]) == CommandResult {
+      exit_code: 1,
+      stdout: "DIFFERS: the image has 37 bytes, and the signed one had 38\n",
+    }
+
+    expect run_command("check fw fw.sig -i 37+2")
+      == trouble("--ignore 0x25-0x26: the signed image's size is only 38")
+    expect run_command("check fw fw.sig -i 010")
+      == trouble("--ignore \"010\": write 0x before a hex number, and no 0 before a decimal one")
+    expect run_command("check fw.sig fw") == trouble("\"fw\": it isn't a signature")
+  })
+}
