@@ -33,5 +33,5 @@ yes | head -c 32767 | dd of=image bs=1 seek=98305 conv=notrunc 2> /dev/null
 expect_differs image image.sig --locate
 grep -qxF 'to ignore the located bytes, add: --ignore 0x18001-0x1ffff' out
 
-"$(dirname "$0")/../test/locate.py" --timed
-"$(dirname "$0")/../test/other_size.py" --large
+"$(dirname "$0")/../test/locate.py" --slow
+"$(dirname "$0")/../test/other_size.py" --slow

@@ -6,9 +6,10 @@ import signal
 import subprocess
 import time
 
-PROGRAM = os.environ["PROGRAM"]
+from helpers import PROGRAM, read, sign, signature_of, write
+
 SIZE = 32 << 20
-OLDER = subprocess.check_output([PROGRAM, "sign", "-", "-o", "/dev/stdout"], input=b"older")
+OLDER = signature_of(b"older")
 
 
 def make_files():
@@ -49,11 +50,6 @@ def move_and_append():
     os.rename("a/image", "b/moved")
 
 
-def contents(name):
-    with open(name, "rb") as file:
-        return file.read()
-
-
 def bytes_read(process):
     with open(f"/proc/{process.pid}/io") as file:
         return int(file.readline().removeprefix("rchar:"))
@@ -62,8 +58,7 @@ def bytes_read(process):
 def try_with_change(arguments, change, log):
     """Returns the exit code and output, or None if the program was too quick to be caught."""
     make_files()
-    with open("older.sig", "wb") as file:
-        file.write(OLDER)
+    write("older.sig", OLDER)
     stderr = open(log, "ab") if log else subprocess.PIPE
     with open("a/image", "rb") as image, subprocess.Popen(
         [PROGRAM, *arguments], stdin=image, stdout=subprocess.PIPE, stderr=stderr
@@ -101,18 +96,18 @@ def expect_refused(operand, change):
     for arguments in commands(operand):
         result = run_with_change(arguments, change)
         assert result == (2, b"", message.encode()), (change.__name__, arguments, result)
-        assert contents("older.sig") == OLDER
+        assert read("older.sig") == OLDER
 
 
 def expect_accepted(operand, change):
     for arguments in commands(operand):
         code, _, err = run_with_change(arguments, change)
         assert (code, err) == (0, b""), (change.__name__, arguments, code, err)
-        assert contents("older.sig") == (contents("image.sig") if "sign" in arguments else OLDER)
+        assert read("older.sig") == (read("image.sig") if "sign" in arguments else OLDER)
 
 
 make_files()
-subprocess.run([PROGRAM, "sign", "a/image", "-o", "image.sig"], check=True)
+sign("a/image", "-o", "image.sig")
 
 for change in [append, overwrite, shrink]:
     for operand in ["a/image", "-"]:
@@ -136,4 +131,4 @@ expect_accepted("a/image", lambda: (os.rename("a/image", "b/moved"), link("../b/
 for operand in ["a/image", "-"]:
     result = run_with_change(["sign", operand, "-o", "older.sig"], move_and_append, log="a/image")
     assert result == (2, b"", None), (operand, result)
-    assert contents("b/moved") == b"a".ljust(SIZE, b"\0") + b"xy", operand
+    assert read("b/moved") == b"a".ljust(SIZE, b"\0") + b"xy", operand

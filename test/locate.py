@@ -1,28 +1,21 @@
 #!/usr/bin/env python3
 """Locates changes in large images, and compares the report with one made from the bytes themselves.
 
-With --timed, which needs an optimized build, 64 MiB has to be located in under 10 seconds.
+With --slow, 64 MiB has to be located in under 10 seconds.
 """
-import os
 import random
-import subprocess
-import sys
 
-PROGRAM = os.environ["PROGRAM"]
+from helpers import IS_SLOW, run, sign
+
 BLOCK = 65536
-BLOCK_COUNT, TIME_LIMIT = (1024, 10) if sys.argv[1:] == ["--timed"] else (64, None)
+BLOCK_COUNT, TIME_LIMIT = (1024, 10) if IS_SLOW else (64, None)
 rng = random.Random(1)
-
-
-def sign(original, *options):
-    subprocess.run([PROGRAM, "sign", "-", "-o", "sig", *options], input=original, check=True)
 
 
 def check(image, *options):
     """Pipes the image in, and returns the exit code and the report's lines."""
-    command = [PROGRAM, "check", "-", "sig", *options]
-    done = subprocess.run(command, input=image, capture_output=True, timeout=TIME_LIMIT)
-    return done.returncode, done.stdout.decode().splitlines()
+    code, report, _ = run("check", "-", "sig", *options, input=image, timeout=TIME_LIMIT)
+    return code, report.decode().splitlines()
 
 
 def new_lines(image, *options):
@@ -91,7 +84,7 @@ def in_every_block(size, count):
 
 # Every block differs, by as many bytes as can be located, by one more, and by nearly all.
 original = rng.randbytes(BLOCK_COUNT * BLOCK)
-sign(original)
+sign("-", "-o", "sig", input=original)
 expect_located(original, in_every_block(len(original), 32), BLOCK)
 for image in [changed(original, in_every_block(len(original), 33)), bytes(len(original))]:
     assert new_lines(image) == [f"not located in blocks 0-{BLOCK_COUNT - 1}: at least 33 bytes changed in each"]
@@ -103,18 +96,18 @@ expect_located(original, places, BLOCK, "--word", "16", no_room=range(BLOCK_COUN
 
 # The largest block, and a short one after it.
 original = bytes((128 << 20) + 100)
-sign(original, "--block-size", "128M", "--sums", "8")
+sign("-", "-o", "sig", "--block-size", "128M", "--sums", "8", input=original)
 expect_located(original, [0, 1 << 26, (128 << 20) - 2, (128 << 20) - 1, 128 << 20], 128 << 20)
 
 # Many sums, and small blocks that don't line up with the pieces that are read.
 original = rng.randbytes(300_000)
-sign(original, "--block-size", "512K", "--sums", "4001")
+sign("-", "-o", "sig", "--block-size", "512K", "--sums", "4001", input=original)
 expect_located(original, rng.sample(range(len(original)), 2000), 512 << 10)
-sign(original, "--block-size", "7", "--sums", "2")
+sign("-", "-o", "sig", "--block-size", "7", "--sums", "2", input=original)
 expect_located(original, range(6, len(original), 8), 7)
 
 # Words that cross such blocks' ends.
-sign(original, "--block-size", "7", "--sums", "7")
+sign("-", "-o", "sig", "--block-size", "7", "--sums", "7", input=original)
 places = range(1, len(original), 8)
 located_blocks = {at // 7 for at in places}
 suggested = [at for at in words(places, 4, len(original)) if at // 7 in located_blocks]

@@ -7,35 +7,29 @@ import socket
 import subprocess
 import tempfile
 
+from helpers import SIGN, read, shell, signature_of, write
+
 TOP = os.getcwd()
-SIGN = '"$PROGRAM" sign'
 FILES = {
     "fw": b"firmware " * 10,
     "other.bin": b"another image",
-    "old.sig": subprocess.check_output(f"echo older | {SIGN} - -o /dev/stdout", shell=True),
+    "old.sig": signature_of(b"older"),
     "build.log": b"building\n",
     "empty": b"",
 }
 
 
-def contents(name):
-    with open(name, "rb") as file:
-        return file.read()
-
-
-def run(script):
+def outcome(script, files=FILES):
     """Runs a script on fresh files. Returns its exit code, its output and the files that changed."""
     os.chdir(tempfile.mkdtemp(dir=TOP))
-    for name, before in FILES.items():
-        with open(name, "wb") as file:
-            file.write(before)
+    for name, before in files.items():
+        write(name, before)
         os.link(name, f"hard-{name}")
         os.symlink(name, f"soft-{name}")
     os.symlink("loop", "loop")
 
-    done = subprocess.run(script, shell=True, stdin=subprocess.DEVNULL, capture_output=True)
-    changed = {name: contents(name) for name in FILES if contents(name) != FILES[name]}
-    return done.returncode, done.stdout + done.stderr, changed
+    code, printed, message = shell(script)
+    return code, printed + message, {name: read(name) for name in files if read(name) != files[name]}
 
 
 for arguments in [
@@ -45,10 +39,10 @@ for arguments in [
     "fw -o /dev/stdout >> other.bin 2>&1",
     "fw -b 32 -o /dev/stdout >> old.sig 2>&1",
 ]:
-    assert run(f"{SIGN} {arguments}") == (2, b"", {}), arguments
+    assert outcome(f"{SIGN} {arguments}") == (2, b"", {}), arguments
 
 logged = {"build.log": b"building\nblindsum: --out is the image itself\n"}
-assert run(f"{SIGN} fw -o fw 2>> build.log") == (2, b"", logged)
+assert outcome(f"{SIGN} fw -o fw 2>> build.log") == (2, b"", logged)
 
 # Each way to give an image or an --out, as its argument, its redirection and the file that it means.
 # Some mean no file, and can't even be looked up.
@@ -77,7 +71,7 @@ for (image, source, image_file), (out, target, out_file), settings in itertools.
     images, outs, ["", "-b 32"]
 ):
     script = f"{SIGN} {image} -o {out} {settings} {source} {target}"
-    code, message, changed = run(script)
+    code, message, changed = outcome(script)
     if code == 0:
         continue
     assert (code, message[:10], changed) == (2, b"blindsum: ", {}), script
@@ -85,23 +79,24 @@ for (image, source, image_file), (out, target, out_file), settings in itertools.
     for log in {image_file, out_file, "build.log"} - {None}:
         is_kept = log == image_file or (log == out_file and FILES[log] != b"")
         changed = {} if is_kept else {log: FILES[log] + message}
-        assert run(f"{script} 2>> {log}") == (2, b"", changed), (script, log)
+        assert outcome(f"{script} 2>> {log}") == (2, b"", changed), (script, log)
 
 # The file only gets to --out during the reading, since the pipe can't hold all that's written first.
 late = "{ head -c 2M /dev/zero; ln other.bin late; }"
-assert run(f"{late} | {SIGN} - -o late 2>> other.bin") == (2, b"", {})
+assert outcome(f"{late} | {SIGN} - -o late 2>> other.bin") == (2, b"", {})
 
 # The runtime has a message of its own if it runs out of descriptors as it puts more cores to work.
 # That takes a larger image, and the count varies by machine.
-FILES["fw"] = bytes(300_000)
+with_larger_image = {**FILES, "fw": bytes(300_000)}
 for count in range(8, 24):
     for arguments in ["fw -o new.sig 2>> fw", "fw -o hard-old.sig 2>> old.sig"]:
-        _, printed, changed = run(f"""sh -c 'ulimit -n {count}; exec {SIGN} "$@"' - {arguments}""")
+        script = f"""sh -c 'ulimit -n {count}; exec {SIGN} "$@"' - {arguments}"""
+        _, printed, changed = outcome(script, with_larger_image)
         assert (printed, changed) == (b"", {}), (count, arguments)
 
 # A message spoils nothing in a pipe at --out, or in a terminal or a socket that the image comes from.
 refusal = b"blindsum: --sums (64) can't be more than --block-size (32)"
-assert run(f"{SIGN} fw -o /dev/stderr -b 32") == (2, refusal + b"\n", {})
+assert outcome(f"{SIGN} fw -o /dev/stderr -b 32") == (2, refusal + b"\n", {})
 for ours, theirs in [pty.openpty(), [end.detach() for end in socket.socketpair()]]:
     command = f"{SIGN} - -o /dev/stdout -b 32"
     done = subprocess.run(command, shell=True, stdin=theirs, stdout=theirs, stderr=theirs)

@@ -1,35 +1,29 @@
 #!/usr/bin/env python3
 """Checks files that don't have the signed size, which --locate mustn't make slower.
 
-With --large, which needs an optimized build, the files have some 16 MiB.
+With --slow, the files have some 16 MiB.
 """
 import os
 import random
 import resource
-import subprocess
-import sys
 
-SIZE, BLOCK = (16 << 20, "64K") if sys.argv[1:] == ["--large"] else (140_000, "4K")
+from helpers import IS_SLOW, read, shell, sign, write
+
+SIZE, BLOCK = (16 << 20, "64K") if IS_SLOW else (140_000, "4K")
 rng = random.Random(1)
 
 
-def write(name, contents):
-    with open(name, "wb") as file:
-        file.write(contents)
-
-
-def run(arguments):
+def timed_check(arguments):
     """Returns the exit code and output, and the processor time, which other work hardly affects."""
     start = resource.getrusage(resource.RUSAGE_CHILDREN).ru_utime
-    done = subprocess.run(f'"$PROGRAM" {arguments}', shell=True, capture_output=True)
-    seconds = resource.getrusage(resource.RUSAGE_CHILDREN).ru_utime - start
-    return (done.returncode, done.stdout, done.stderr), seconds
+    result = shell(f'"$PROGRAM" check {arguments}')
+    return result, resource.getrusage(resource.RUSAGE_CHILDREN).ru_utime - start
 
 
 def expect_only_size(image, operand):
     write("unit", image)
-    plain, plain_seconds = run(f"check {operand} sig")
-    located, seconds = run(f"check {operand} sig --locate")
+    plain, plain_seconds = timed_check(f"{operand} sig")
+    located, seconds = timed_check(f"{operand} sig --locate")
     assert plain[0] == 1 and located == plain, (len(image), operand, located, plain)
 
     # In an optimized build, locating in every block takes over ten times as long as the check.
@@ -38,7 +32,7 @@ def expect_only_size(image, operand):
 
 original = rng.randbytes(SIZE)
 write("fw", original)
-assert run(f"sign fw -o sig --sums 4096 -b {BLOCK}")[0] == (0, b"", b"")
+assert sign("fw", "-o", "sig", "--sums", "4096", "-b", BLOCK) == b""
 expect_only_size(b"X" + original, "unit")
 expect_only_size(original[1:], "unit")
 for size in [0, 1, SIZE - 1, SIZE + 1, rng.randrange(SIZE), SIZE + rng.randrange(1, SIZE)]:
@@ -47,13 +41,12 @@ for size in [0, 1, SIZE - 1, SIZE + 1, rng.randrange(SIZE), SIZE + rng.randrange
 
 # These give their sizes as 0 and 4096. Whatever was signed, they get the same answers as their bytes.
 for path in filter(os.path.exists, ["/proc/version", "/sys/devices/system/cpu/online"]):
-    with open(path, "rb") as file:
-        image = file.read()
+    image = read(path)
     write("unit", image)
     for signed in [image, b"?" + image[1:], image[1:], image + b"?", b"", bytes(4096)]:
         write("fw", signed)
-        assert run("sign fw -o sig")[0] == (0, b"", b"")
-        expected, _ = run("check unit sig --locate")
+        assert sign("fw", "-o", "sig") == b""
+        expected, _ = timed_check("unit sig --locate")
         assert (b"changed 0x0 " in expected[1]) == signed.startswith(b"?")
         for operand in [path, f"- < {path}"]:
-            assert run(f"check {operand} sig --locate")[0] == expected, (operand, signed)
+            assert timed_check(f"{operand} sig --locate")[0] == expected, (operand, signed)

@@ -1,10 +1,10 @@
 #!/usr/bin/env python3
 """Compares the built program's signatures with ones made from README.md's description."""
-import os
 import random
 import struct
-import subprocess
 import zlib
+
+from helpers import read, sign, write
 
 PRIME, GENERATOR = 2013265921, 1234567895
 
@@ -25,7 +25,7 @@ def signature(image, block_size, count):
     return out + struct.pack("<I", zlib.crc32(out))
 
 
-open("empty", "wb").close()
+write("empty", b"")
 rng = random.Random(1)
 for image, block_size, count in [
     (b"", 65536, 64),
@@ -37,7 +37,5 @@ for image, block_size, count in [
     (rng.randbytes(50), 65535, 65535),
 ]:
     source = "-" if image else "empty"  # An empty pipe would be refused.
-    command = [os.environ["PROGRAM"], "sign", source, "-o", "sig", "-b", str(block_size), "-s", str(count)]
-    subprocess.run(command, input=image, check=True)
-    with open("sig", "rb") as file:
-        assert file.read() == signature(image, block_size, count), (len(image), block_size, count)
+    sign(source, "-o", "sig", "-b", str(block_size), "-s", str(count), input=image)
+    assert read("sig") == signature(image, block_size, count), (len(image), block_size, count)
