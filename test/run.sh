@@ -1,22 +1,7 @@
 #!/bin/sh
 set -eu
-# Tests the output and exit codes of the built program, $PROGRAM. It runs in an empty folder.
-
-# Runs a command, saves what it prints in the files out and err, and checks its exit code.
-expect_exit() {
-  expected_code=$1
-  shift
-  code=0
-  "$@" > out 2> err || code=$?
-  if [ "$code" != "$expected_code" ]; then
-    echo "$*: expected exit code $expected_code, but got $code: $(cat out err)"
-    exit 1
-  fi
-}
-
-expect_text() {
-  grep -qF -- "$2" "$1" || { echo "expected '$2' in $1, but got: $(cat "$1")"; exit 1; }
-}
+# Tests the output and exit codes of the built program.
+. "$(dirname "$0")/helpers.sh"
 
 seq 100000 > image
 expect_exit 0 "$PROGRAM" sign image -o image.sig
@@ -26,7 +11,7 @@ dd if=image bs=999 2> /dev/null | "$PROGRAM" sign - -o piped.sig
 cmp image.sig piped.sig
 
 cp image unit
-printf SN-12345 | dd of=unit bs=1 seek=65532 conv=notrunc 2> /dev/null
+poke unit 65532 SN-12345
 expect_exit 0 "$PROGRAM" check image image.sig
 expect_exit 1 "$PROGRAM" check unit image.sig
 expect_exit 1 "$PROGRAM" check unit image.sig --ignore 0xfffc+7
