@@ -13,6 +13,11 @@ def outcome(script, before):
     return code, read("sig")
 
 
+def expect_refusal(out, reason):
+    code, _, message = shell(f"{SIGN_TO} {out}")
+    assert code == 2 and reason in message, (out, code, message)
+
+
 SIGN_TO = f"{SIGN} image -o"
 IMAGE = b"firmware"
 write("image", IMAGE)
@@ -36,6 +41,12 @@ for (number, out), redirection in itertools.product(streams, [">>", "<>"]):
         assert outcome(script, b"") == (0, new), script
         for older in olders:
             assert outcome(script, older) == (2, older), script
+
+# A signature is printed to a pipe, but not onto an older one, and never goes to a device.
+assert shell(f"{SIGN_TO} /dev/stdout | cat") == (0, new, b"")
+write("sig", olders[1])
+expect_refusal("/dev/stdout 1<> sig", b"would print onto an older signature")
+expect_refusal("/dev/null", b"is a device")
 
 # These replace the file, wherever the output goes.
 os.symlink("sig", "link")
