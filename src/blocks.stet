@@ -2,7 +2,11 @@
 
 pub data Blocks { first: Size, last: Size } where first <= last
 
-pub fn Blocks.one(block: Size) -> Blocks { Blocks { first: block, last: block } }
+pub fn Blocks.one(block: Size) -> Blocks {
+  claim result.first == block and result.last == block
+
+  Blocks { first: block, last: block }
+}
 
 // The block that comes after them.
 pub spec fn Blocks.end(self) -> Int { @last + 1 }
