@@ -1,4 +1,4 @@
-"""What the Python scripts share. Each starts in an empty folder, with the built program in $PROGRAM."""
+"""What the Python scripts share. Each starts in an empty folder, with the program in $PROGRAM."""
 import os
 import subprocess
 import sys
@@ -6,7 +6,7 @@ import sys
 PROGRAM = os.environ["PROGRAM"]
 SIGN = '"$PROGRAM" sign'
 
-# slow/huge.sh passes this, for larger images than the gate has time for. It needs an optimized build.
+# slow/huge.sh passes this, with an optimized build, for larger images than the gate has time for.
 IS_SLOW = sys.argv[1:] == ["--slow"]
 
 

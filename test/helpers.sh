@@ -20,13 +20,14 @@ expect_line() {
   grep -qxF -- "$2" "$1" || { echo "expected the line '$2' in $1, but got: $(cat "$1")"; exit 1; }
 }
 
-# poke FILE OFFSET TEXT overwrites some of a file's bytes.
+# poke FILE OFFSET TEXT overwrites some of a file's bytes. The offset may be an expression.
 poke() { printf %s "$3" | dd of="$1" bs=1 seek=$(($2)) conv=notrunc 2> /dev/null; }
 
 hex() { printf 0x%x $(($1)); }
 
-# Signs an image that has $1 blocks of the largest size and a short one. Then it writes "SERIAL" across
-# the last edge and "patch!" at the start of the block before, and leaves image and image.sig behind.
+# Signs an image that has $1 blocks of the largest size and a short one. Then it writes "SERIAL"
+# across the last edge, and "patch!" at the start of the block before. It leaves image and image.sig
+# behind.
 try_largest_blocks() {
   edge=$(($1 << 27))
   before=$((($1 - 1) << 27))
