@@ -1,24 +1,33 @@
 # blindsum
 
-Makes a compact signature of a file, such as a firmware image, that can still verify it after you
-name bytes to ignore. You needn't know those bytes when you sign, or have the original when you check.
-If only a few bytes changed, it can also show you which, and what they were.
+Firmware images pick up serial numbers and calibration values after their checksums are published,
+and an ordinary checksum then fails. blindsum makes a small signature of a file that can still
+verify it after you name the bytes to ignore. You needn't know those bytes when you sign, or have
+the original when you check. If only a few bytes changed, it can also show you which, and what they
+were.
 
-Build it with `stet release -o out/blindsum`, and put out/ on your PATH.
+It detects accidents, and not attacks, since someone who can change enough bytes can make the check
+pass. Nor does it hide anything: the ignored bytes' old values can be worked out from the signature.
+
+## Signing and checking
+Build it with `stet release -o out/blindsum`, and put out/ on your PATH. Then sign an image, and
+check it against its signature:
 
 ```console
 $ seq 50000 > firmware.bin
 $ blindsum sign firmware.bin -o firmware.sig
+$ blindsum check firmware.bin firmware.sig
+blocks 0-4 (0x0-0x4687d): agree, 64 of 64 sums left in each
+AGREES: any change to up to 64 bytes of a block would have been caught
+```
+
+Once a serial number is written into the image, it differs, until you ignore those bytes:
+
+```console
 $ printf SN-12345 | dd of=firmware.bin bs=1 seek=256 conv=notrunc status=none
 $ blindsum check firmware.bin firmware.sig
 block 0 (0x0-0xffff): differs, 64 of 64 sums left
 blocks 1-4 (0x10000-0x4687d): agree, 64 of 64 sums left in each
-DIFFERS: changes found in 1 of 5 blocks
-$ blindsum check firmware.bin firmware.sig --locate
-block 0 (0x0-0xffff): differs, 64 of 64 sums left
-blocks 1-4 (0x10000-0x4687d): agree, 64 of 64 sums left in each
-changed 0x100-0x107 (8 bytes in block 0): was 39 0a 39 30 0a 39 31 0a, now 53 4e 2d 31 32 33 34 35
-to ignore the located bytes, add: --ignore 0x100-0x107
 DIFFERS: changes found in 1 of 5 blocks
 $ blindsum check firmware.bin firmware.sig --ignore 0x100-0x107
 ignored 0x100-0x107 (8 bytes in block 0): used 8 sums
@@ -27,53 +36,28 @@ blocks 1-4 (0x10000-0x4687d): agree, 64 of 64 sums left in each
 AGREES: any change to up to 56 bytes of a block would have been caught, apart from ignored ones
 ```
 
-Each block of the image gets a number of sums, and each ignored byte uses up one of its block's. If
-a block has r sums left, a change to r or fewer of its other bytes is always caught. A larger
-accidental change is very likely to be. A block with no sums left is reported as unchecked.
+The image is cut into blocks, which count from 0, and the signature has a number of sums for each.
+Each ignored byte uses up one of its block's sums. A change to the block's other bytes is always
+caught if it touches no more of them than there are sums left, and a larger accidental change is
+very likely to be. A block with no sums left is reported as unchecked.
 
-It detects accidents, and not attacks: someone who can change more than r bytes can make the sums
-come out right. Nor does it hide anything, since the ignored bytes' old values can be worked out
-from the signature.
+### Options
+In both commands, the image can be `-`, for standard input.
 
-## Commands
-The image can be `-`, for standard input.
-
-`blindsum sign IMAGE -o SIGNATURE` saves a signature. It replaces an older signature or an empty
-file, but no other file, no device, and not the image itself, even if that comes on standard input.
-With `-o /dev/stdout` it prints the signature, to a pipe or an empty file, and a failed write can
-then leave part of one. It refuses to print to a file that isn't empty, as by `>> old.sig`.
-It signs an empty regular file, named or by `<`, but refuses a pipe, a device or another stream that
-gives no bytes, since its writer may have failed. `check` takes either.
-With the defaults, a signature is 0.4% of the image's size.
-- `-s`, `--sums N`: the sums for each block, from 1 to 65535, and no more than the block's size. The
-  default is 64. Choose more than the number of bytes that anyone will ignore in one block. To
-  locate changes, sign with twice as many sums as the bytes to be found in a block, on top of one
-  for each that's ignored.
-- `-b`, `--block-size SIZE`: up to 128M. The default is 64K, which is 65,536 bytes.
-
-If standard error leads to the image's file, or to a file that isn't empty and that `--out` leads
-to, a `sign` that fails exits with 2 and no message, which would spoil that file. That has limits:
-- Arguments that can't be read, such as an unknown option or `--sums 0`, name no files, so their
-  message is always written.
-- A pipe doesn't name its source, so `cat fw | blindsum sign - -o sig 2>> fw` can spoil fw.
-- It has to be able to look up /dev/stderr, which takes /proc and a few free descriptors.
+`blindsum sign IMAGE -o SIGNATURE` saves a signature, which by default is 0.4% of the image's size.
+It replaces an older signature or an empty file, but no other file.
+- `-s`, `--sums N` sets the sums for each block, from 1 to 65535, and no more than the block's size.
+  The default is 64. Choose more than the number of bytes that anyone will ignore in one block. To
+  locate changes, add two sums for each byte to be found in a block.
+- `-b`, `--block-size SIZE` sets the size of a block, up to 128M. The default is 64K, which is
+  65,536 bytes.
 
 `blindsum check IMAGE SIGNATURE` compares an image with a signature.
-- `-i`, `--ignore RANGES`: a position (`0x1f0`), the first and last (`0x100-0x10f`), or the first
-  and a length (`256+16`). Positions count from 0. Use commas, or repeat the option, for several.
-- `-l`, `--locate`: also show which bytes changed, and what they were. See below.
-- `-w`, `--word N`: with `--locate`, suggest ignoring whole words of N bytes. N is 1, 2, 4, 8 or 16.
-
-If the image is a regular file, named or on standard input, and its size or modification time
-changes while it's read, both commands say so and exit with 2. They do the same if its name leads to
-any other file after the reading, even through a link, but not if it was only moved or removed.
-There's then no report, and `--out` is left as it was. These go unnoticed:
-- A change in place that keeps the size and the time, and a writer that pauses for the whole
-  reading.
-- A pipe's writer that dies after some bytes.
-- A change to a device, or to standard input that can only be read as a stream. That includes a file
-  that's open for writing too (`<> fw`), or that has been partly read already.
-- Another file that takes the name of a device or a named pipe.
+- `-i`, `--ignore RANGES` names the bytes to ignore. A range is a position (`0x1f0`), the first and
+  last (`0x100-0x10f`), or the first and a length (`256+16`). Positions count from 0. For several,
+  use commas or repeat the option.
+- `-l`, `--locate` also shows which bytes changed, and what they were.
+- `-w`, `--word N` makes `--locate` suggest ignoring whole words of N bytes. N is 1, 2, 4, 8 or 16.
 
 | Exit code | Meaning |
 |-|-|
@@ -81,41 +65,158 @@ There's then no report, and `--out` is left as it was. These go unnoticed:
 | 1 | A block differs, or the image's size does. |
 | 2 | The arguments are wrong, a file can't be read or written, the image changed while it was read, the stream to sign is empty, or the signature is damaged. |
 | 3 | No block differs, but some are unchecked. |
+| 101 or 102 | The program couldn't go on, as when it ran out of memory or file descriptors. This says nothing about the image. |
 
-Both commands stream the image, and keep about twice the signature's size in memory, and 1 KB for
-each of `--sums`. With the defaults, a cached 1 GiB image takes 0.3 s on four cores with AVX-512, or
-0.6 s with AVX2. More sums take proportionally longer, and blocks under 1K are slower too. Each
-ignored byte takes a pass over its block's sums, which comes to 3.5 s for a block at the limit.
-
-## Locating changes
-If a block that differs has r sums left, `--locate` can find up to t = r/2 changed bytes in it,
-rounded down, apart from ignored ones. That's 32 with the defaults. The block is located if other
-values for t or fewer of those bytes would make it agree. Otherwise none of its bytes is listed:
-
-    not located in block 2: at least 33 bytes changed
-
-Locating uses up no sums, and only adds lines before the verdict. A located block still differs,
-until you add the suggested `--ignore` to any that you already gave. Linux refuses an argument of
-over 128K, so cut a suggestion of more than some 10,000 ranges into several `--ignore` options.
-
-It has two limits:
-- More than t changes can be made to look like fewer, though that's very unlikely by accident.
-- A field's bytes that happen to equal the original's aren't listed, so the next unit may need a
-  wider range. `--word` suggests one.
-
-With `--word N`, the suggestion names each word of N bytes that holds a located byte, apart from
-bytes that you already ignore. Words count from the image's first byte, and the last may be short.
-The rest of the report stays the same, apart from any lines about blocks that have no room.
+## Finding what changed
+With `--locate`, the report shows the changed bytes, and suggests an `--ignore` for them:
 
 ```console
-$ blindsum check firmware.bin firmware.sig --locate --word 16
+$ blindsum check firmware.bin firmware.sig --locate
 block 0 (0x0-0xffff): differs, 64 of 64 sums left
 blocks 1-4 (0x10000-0x4687d): agree, 64 of 64 sums left in each
 changed 0x100-0x107 (8 bytes in block 0): was 39 0a 39 30 0a 39 31 0a, now 53 4e 2d 31 32 33 34 35
-to ignore the located bytes, add: --ignore 0x100-0x10f
+to ignore the located bytes, add: --ignore 0x100-0x107
 DIFFERS: changes found in 1 of 5 blocks
 ```
 
+Locating uses up no sums. The block still differs until you add the suggested `--ignore` to any that
+you already gave.
+
+A block's *limit* is half of its sums left, rounded down, which is 32 with the defaults. A block
+that differs is located if other values for that many of its bytes or fewer, apart from ignored
+ones, would make it agree. Otherwise none of its bytes is listed:
+
+    not located in block 2: at least 33 bytes changed
+
+A field's bytes that happen to equal the original's aren't listed, so the next unit may need a wider
+range. With `--word N`, the suggestion names each word of N bytes that holds a located byte, apart
+from bytes that you already ignore. Words count from the image's first byte, and the last may be
+short. So above, `--word 16` would suggest `--ignore 0x100-0x10f`.
+
+## What's proved, and what's tested
+The proofs are about the code that the commands run, for any image, settings and ranges. They cover
+runs that finish. Only the code that works out sums in vectors, reads a range or decodes a signature
+is also proved not to crash.
+
+### Proved
+**Verdicts**, for an image of the signed size:
+- If only ignored bytes changed, neither a block nor the image is said to differ.
+- If other bytes of a block changed, and no more of them than it has sums left, both are.
+- A block is unchecked exactly when it has no sums left, and then the image doesn't agree.
+- The report prints those verdicts, the sums left and each range's cost. Its "up to N bytes" is the
+  fewest sums that any block has left.
+- The exit code is 0 exactly when the image agrees, and 1 exactly when it differs.
+
+An image of another size gives exit code 1, and a command that starts and then fails gives 2.
+
+**Ignoring bytes:**
+- Each range that you type is read as just the bytes that it names, and none is dropped.
+- Each of those bytes costs its block one sum, however often you name it, until none is left. While
+  any is left, just those bytes are ignored.
+- If ranges overlap, the one that starts first pays. The costs add up to the sums that were lost.
+
+**Locating**, for an image of the signed size:
+- Just the blocks that differ are located or said not to be, once and in order, by the rule above.
+  That the old values would make a block agree is checked on every call.
+- If a block's changes outside ignored bytes are within its limit, just those are found, with their
+  true old and new values. If it differs and isn't located, more than that changed.
+- The suggestion names just the located bytes, or their words as described here. It leaves out part
+  of a word in exactly the blocks that are found to have no room.
+- Following it makes each located block agree, and leaves every other block's result as it was.
+- `--locate` only adds text before the verdict, and `--word` changes only the suggestion and the
+  "no room" lines. Neither changes the exit code.
+
+**Signatures:**
+- An image gets the sums that "How it works" gives, however its bytes arrive.
+- A signature reads back as it was written. One that's cut short or extended, has one changed byte
+  or isn't exactly in the format is refused.
+
+**Reading the image:**
+- Each byte is summed once and in order, and a failed read is never taken for the end. Only `check`
+  stops early, and only if the image is too long.
+- An image that's opened as a regular file gets no signature or verdict unless it had the same size
+  and time before and after the reading, and its name then led to no other file. Nothing else is
+  ever signed as empty.
+- `--locate` doesn't search a regular file that's confirmed to have another size.
+
+**Your files:**
+- `check` writes no file. `sign` only saves a whole signature at `--out`, and succeeds only if it
+  has.
+- It doesn't save if, after the reading, it recognizes the image at `--out`, or finds a device, or a
+  file that's neither empty nor has a signature's header and size.
+- It prints to a file only if that's empty, and succeeds only if it then has the signature's size.
+- Once its arguments are read, it gives a message only if it has failed, and judged that safe both
+  before and after.
+
+The proofs assume that Stet delivers a file's bytes and shares work among cores correctly, though
+the pieces' order is also checked on every run. They assume too that nobody changes a signature
+while it's read, or an image in a way that goes unnoticed (see "An image that changes").
+
+### Only tested
+- The arguments other than ranges are read correctly, so `sign` uses your `--sums` and
+  `--block-size`. Wrong arguments give exit code 2, and good input doesn't.
+- The bytes come from the image that you named, and the reading hands back the sums and findings
+  that it made.
+- The rest of the report is right, including its offsets, block lists, counts and notes, the line
+  for another size, and the wording and order of what `--locate` adds. So are the error messages
+  and exit code 3.
+- `--locate` is quick on a file of another size.
+- A signature's own CRC-32 catches damage to four neighboring bytes. It should miss only about one
+  other random change in four billion.
+- `sign` recognizes the image at `--out`, even if it's piped in, and knows which paths are printed
+  to. It judges rightly when a message, even the runtime's, would spoil a file.
+- `sign` saves all of a signature or none of it, even if the power fails, unless it's printing.
+- The signatures match those of a separate version in Python.
+
+## Rare cases and limits
+
+### Where a signature can go
+`sign` never writes to a device, or over the image itself, even if that comes on standard input. But
+a file that another program puts at `--out` during the save is replaced.
+
+With `-o /dev/stdout`, it prints the signature to a pipe or an empty file, and a failed write can
+then leave part of one. It refuses to print to a file that isn't empty, as by `>> old.sig`.
+
+`--out` can't be a named pipe or `>(command)`. Both are refused with exit code 2, so write
+`-o /dev/stdout | command`.
+
+### An empty image
+`sign` takes an empty regular file, named or by `<`. It refuses a pipe, a device or another stream
+that gives no bytes, since its writer may have failed. `check` takes either.
+
+Standard input counts as a stream even if it's a file, when that's open for writing too (`<> fw`) or
+has been partly read already.
+
+### An image that changes
+If the image is a regular file, named or on standard input, and its size or modification time
+changes while it's read, both commands say so and exit with 2. They do the same if its name leads to
+any other file after the reading, even through a link, but not if it was only moved or removed.
+There's then no report, and `--out` is left as it was.
+
+They don't notice if:
+- a change in place keeps the size and the time, or a writer pauses for the whole reading
+- a pipe's writer dies after some bytes
+- a device changes, or standard input that counts as a stream does
+- another file takes the name of a device or a named pipe
+- standard input is a SOCK_SEQPACKET socket, whose large packets are cut short. No shell sets that
+  up.
+
+### Messages that would spoil a file
+If standard error leads to the image's file, or to a file that isn't empty and that `--out` leads
+to, a `sign` that fails exits with 2 and no message, which would spoil that file. That has limits:
+- Arguments that can't be read, such as an unknown option or `--sums 0`, name no files, so their
+  message is always written.
+- A pipe doesn't name its source, so `cat fw | blindsum sign - -o sig 2>> fw` can spoil fw.
+- It has to be able to look up /dev/stderr, which takes /proc and a few free descriptors.
+
+### Limits on locating
+More changes than a block's limit can be made to look like fewer, though that's very unlikely by
+accident.
+
+Linux refuses an argument of over 128K, so cut a suggestion of more than some 10,000 ranges into
+several `--ignore` options.
+
+### No room for whole words
 Each byte of a word costs a sum to ignore, and a block may have no room for that. The suggestion
 then names just the located bytes in that block, if there are any. That happens in two cases:
 - The block is located, and the words would use up all of its sums, which would leave it unchecked.
@@ -128,18 +229,25 @@ Just before the suggestion, the report names each block in which that leaves out
     no room for whole words in block 0
     no room for whole words in blocks 2-3
 
-The image is still read once, as a stream. Locating holds one block in memory, a few MB of what's
-being read, and about 150 bytes for each byte that it locates, until the report is printed.
+### Time and memory
+Both commands read the image once, and keep about twice the signature's size in memory, and 1 KB for
+each of `--sums`. With the defaults, a cached 1 GiB image takes 0.3 s on four cores with AVX-512, or
+0.6 s with AVX2. More sums take proportionally longer, and blocks under 1K are slower too. Each
+ignored byte takes a pass over its block's sums, which comes to 3.5 s for a block with the most sums
+and nearly all of them used.
 
-With the defaults, it takes up to 0.6 ms for each block that differs, on one core with AVX-512, or
-0.8 ms with AVX2. So 1 GiB with a few changed blocks takes about as long as a plain check, and
-64 MiB in which every block differs takes under a second. A block's time grows with its size times
-the bytes that changed, up to t. A block of 128M with 64 sums takes up to 1.2 s, and finding 32,767
-bytes in one of 128K takes about 30 s.
+Locating also holds one block, a few MB of what's being read, and about 150 bytes for each byte that
+it locates, until the report is printed at the end. With the defaults, it takes up to 0.6 ms for
+each block that differs, on one core with AVX-512, or 0.8 ms with AVX2. So 1 GiB with a few changed
+blocks takes about as long as a plain check, and 64 MiB in which every block differs takes under a
+second. A block's time grows with its size times the bytes that changed, up to its limit. A block of
+128M with 64 sums takes up to 1.2 s, and finding 32,767 bytes in one of 128K takes about 30 s. With
+`--sums 4096`, it takes about a minute to find that nothing can be located in an unrelated 64 MiB.
 
 A regular file of another size, named or by `<`, has nothing to locate, and takes no longer than a
 plain check. But a stream's size is only known at its end, so `--locate` can be slow to say that it
-differs. The same goes for a file that misstates its size, as those in /proc do.
+differs. The same goes for a file that misstates its size, as those in /proc do, or whose size
+can't be confirmed by a read at its end.
 
 ## How it works
 The field is the integers modulo the prime p = 2013265921. The byte b[i] at position i of a block
@@ -156,105 +264,6 @@ The sums that remain are the syndromes of a Reed-Solomon code. To locate changes
 Berlekamp-Massey algorithm finds the shortest recurrence that they follow. Its polynomial's roots
 are the changed bytes' points, and the sums then give each change's size.
 
-## What's proved, and what's tested
-The proofs are about the code that the commands run, for any image, settings and ranges. They cover
-runs that finish. Only the code that works out sums in vectors, reads a range or decodes a signature
-is also proved not to crash.
-
-**Verdicts** (`compare` and `image_verdict_is_right`, in src/comparison.stet), for an image of the
-signed size:
-- If only bytes in your ranges changed, neither a block nor the image is said to differ.
-- If other bytes of a block changed, and no more of them than it has sums left, both the block and
-  the image are said to differ.
-- A block is unchecked exactly when it has no sums left, and then the image doesn't agree.
-- The number in "any change to up to N bytes" is the fewest sums that any block has left.
-
-**Locating** (`findings_are_true` in src/locator.stet, and `suggest` and `the_suggestion_works` in
-src/suggestion.stet), for an image of the signed size. Here t is half of a block's sums left,
-rounded down. The proofs cover what's found and suggested. The lines that print it are only tested.
-- If from 1 to t of a block's bytes changed, apart from ignored ones, just those are found, with
-  their true old and new values. If a block differs and isn't located, more than t changed.
-- Each block that differs is either located or said not to be, once and in order. No other block is.
-- A block that differs is located exactly when other values for t or fewer of its bytes, none of
-  them ignored, would make it agree. That the values which are found do so is checked on every call.
-- The suggested ranges name every located byte. With `--word`, they also name the rest of those
-  bytes' words, apart from ignored bytes, in each block that has room for them (see "Locating
-  changes"). They name nothing else, and nothing past the image's end.
-- A block is found to have no room exactly when the suggested ranges leave out one of its bytes
-  that's in a located byte's word and isn't ignored.
-- Whatever the image and `--word`, ignoring those ranges too makes each located block agree, and
-  leaves every other block's verdict and sums left as they were.
-
-**Ranges and costs** (src/ranges.stet and src/ledger.stet):
-- Each range that you type is read as just the bytes that it names, and none is dropped.
-- Each byte that you name costs its block one sum, however often you name it, until the block has
-  none left. While it has any left, just those bytes are ignored.
-- If ranges overlap, the one that starts earliest in the image pays for the bytes that they share.
-  The ranges' costs add up to the sums that the blocks lost.
-
-**Sums** (src/fast_sums.stet and src/signature.stet):
-- The vector code follows the formula above, and nothing in it overflows.
-- An image gets the same signature, with the formula's sums, however it's cut into pieces as it's
-  read.
-
-**Signature files** (src/signature_file.stet):
-- A signature reads back as it was written. A file is accepted only if it's exactly in the format.
-- A signature is refused if any one byte of it has changed, or if it's cut short or extended.
-- Other damage is left to the file's CRC-32, which misses about one random change in four billion.
-  That it catches damage to four neighboring bytes is only tested.
-
-**Both commands** (src/main.stet):
-- They sum every byte of their pass over the image, once and in order. Only `check` stops before the
-  end, and only if the image is too long. A failed read is never taken for the end.
-- If the image was opened as a regular file, there's no signature or verdict unless it had the same
-  size and time before and after the reading, and its name then led to no other file.
-- If a command starts and then fails, as when a file can't be read, the exit code is 2.
-
-**`check`** (src/main.stet and src/report.stet):
-- It writes no file.
-- For an image of the signed size, the exit code is 0 exactly when it agrees, and 1 exactly when it
-  differs. The report prints the verdicts, costs, sums left and "up to N bytes" that are proved
-  above.
-- An image of another size differs, with exit code 1. The line that says so is only tested.
-- `--locate` works on the same bytes, signature and ranges as the check. It changes no verdict or
-  cost, and only adds text before the verdict's line.
-- With `--locate`, it locates in every image that it compares. It doesn't in a regular file of
-  another size, unless that size is 0, or a trial read at the file's end fails or contradicts it.
-- `--word` changes only the suggestion's line and the "no room" lines, and so no verdict, cost or
-  exit code, nor which bytes are shown as changed.
-
-**`sign`** (src/main.stet):
-- It changes files only by saving a whole signature at `--out`, and succeeds only if it has.
-- It signs an empty image only if that was opened as a regular file.
-- It looks at `--out` between the reading and the save. It doesn't save if it finds a device, or a
-  file that's neither empty nor has a signature's header and size. A file that arrives after that
-  look isn't covered.
-- Nor does it save if it takes `--out` for the image itself. That it always recognizes the image is
-  only tested.
-- It doesn't print a signature to a file that isn't empty, and succeeds only if that file then has
-  just the signature's size. Which paths are printed to, such as /dev/stdout, is only tested.
-- Once its arguments are read, it writes a message only if it has failed, and its looks at standard
-  error, before and after, both found that safe. That a look always recognizes the image and `--out`
-  is only tested, and so is silencing the runtime's own messages.
-
-The proofs take these on trust:
-- Stet's reader delivers a file's bytes.
-- Nobody changes a signature while it's read, or an image in one of the ways that go unnoticed (see
-  "Commands").
-- Stet's way of sharing work among cores gives the same result as a plain loop. That the image's
-  pieces come back in order is also checked on every run.
-
-Only tested:
-- Reading the command line, other than the ranges' text. That includes signing with the `--sums` and
-  `--block-size` that you gave, and refusing wrong arguments with exit code 2.
-- That the bytes that are summed come from the image that you named, and that the step which reads
-  it hands back the sums and findings that it made.
-- The rest of the report: its offsets in hex, the blocks that it lists for a range, its notes on
-  bytes that were already ignored or had no sums left, and its counts of blocks.
-- The lines that `--locate` adds: their words and numbers, which bytes or blocks share one, that the
-  blocks with no room are in order, and that the suggested ranges are in order and joined.
-- Error messages, exit code 3, and that good input isn't refused with exit code 2.
-- How long `--locate` takes on a file of another size.
-- That `sign` doesn't replace a file that's piped in as the image.
-- That `sign` saves all of a signature or none of it, even if the power fails, unless it's printing.
-- That the built program's signatures match those of a separate version in Python.
+To read the code, start at src/main.stet, and go on to signing.stet and checking.stet. The main
+promises are `image_verdict_is_right` in comparison.stet, `findings_are_true` in locator.stet and
+`the_suggestion_works` in suggestion.stet, and `stet prove --list-claims` lists every claim.

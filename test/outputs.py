@@ -48,6 +48,11 @@ write("sig", olders[1])
 expect_refusal("/dev/stdout 1<> sig", b"would print onto an older signature")
 expect_refusal("/dev/null", b"is a device")
 
+# No pipe is written to unless it's a standard stream. The second is what >(command) gives.
+os.mkfifo("fifo")
+for out in ["fifo", "/dev/fd/3 3>&1 > /dev/null"]:
+    expect_refusal(out, b"it's a pipe")
+
 # These replace the file, wherever the output goes.
 os.symlink("sig", "link")
 for out in ["sig", "link", '"$PWD/sig"', '"/dev/..$PWD/sig"', "sig >> sig", "/dev/stdout > sig"]:
