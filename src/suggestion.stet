@@ -184,17 +184,11 @@ pub fn suggest(
 
     block = at / layout.block_size
     prove can_pay[block] == can_pay_for_words(findings, layout, ignored, words, block)
-    prove every skipped in done..at { not is_named(words, skipped) }
     is_ignored = in_ignored.has(at)
     if in_located.has(at) or (can_pay[block] and not is_ignored) {
       ranges.add_byte(edit suggested, at)
     } else if not is_ignored {
-      prove is_left_out(located, ignored, words, at)
       blocks.add(edit no_room, block)
-    }
-
-    prove if is_left_out(located, ignored, words, at) and not can_pay[block] {
-      is_listed(no_room, block)
     }
 
     done = at + 1

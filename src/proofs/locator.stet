@@ -45,10 +45,6 @@ proof fn later_bytes_change_nothing(
   require are_findings_of(findings, signed, ignored, finished, count)
 
   claim are_findings_of(findings, signed, ignored, finished + bytes, count)
-
-  prove every block in 0..count {
-    signed.layout.block_of(finished + bytes, block) == signed.layout.block_of(finished, block)
-  }
 }
 
 proof fn one_more_block(

@@ -63,10 +63,6 @@ proof fn only_its_own_bytes_are_located(
     is_named(located, start + at) == repair.positions_of(changes).has(at)
   }
 
-  prove every finding in findings {
-    if finding is :located(number, own) and number == block { own == changes }
-  }
-
   prove every at in 0..layout.block_size {
     every finding in findings {
       locates(finding, layout, start + at)
